@@ -1,0 +1,17 @@
+# Notes
+
+## Open questions about the spec
+SPEC.md is silent on these. Each says what the program does until the owner decides otherwise.
+
+1. **Can a perk be earned part-way through the year?** If so, its charge vanishes overnight, and leaving a day later would pay a larger refund, which the spec forbids. A perk may have a date on which it's earned, and an owner is never charged more than they would be for leaving on any later date. Without such a date, only the whole year earns it.
+2. **What if no tariff is permitted for a night that was held?** The refund is refused, and the night is named. Keeping the annual price instead would make the owner pay for a hole in the tariffs.
+3. **May a week or a month be cut short?** Yes. It's charged in full, and only the nights that it's used for have to be in its season and for its boat lengths and berths.
+4. **Does a change of boat or berth change the annual price?** No. It only changes which tariffs are permitted. Top-up payments aren't modeled.
+
+## Rules that must always hold
+1. Every night that I held the berth is paid for, once, and no other night is.
+2. A tariff is only used in its season, for its boat lengths and berths, and for no longer than its term.
+3. No permitted mix of stays would have been cheaper than the one that I'm charged.
+4. The marina never keeps more than the annual price, and what it keeps and what it refunds add up to that price, to the cent.
+5. Leaving later never gets me a larger refund.
+6. I'm only charged for perks that I used and hadn't earned.
