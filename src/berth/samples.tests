@@ -1,0 +1,15 @@
+// Short ways to write the library's inputs in tests.
+
+import time { Date }
+import ./berth { Price, Season, Tariff, Term }
+
+pub fn date(text: Str) -> Date { Date.parse(text) else panic("not a date") }
+
+pub fn season(first_night: Str, last_night: Str) -> Season {
+  Season { first_night: date(first_night), last_night: date(last_night) }
+}
+
+// A tariff for any boat, berth and date, which is named after its term.
+pub fn tariff(term: Term, price: Price) -> Tariff {
+  Tariff { name: term.name, term, price, season: season("0000-01-01", "9999-12-31") }
+}

@@ -1,0 +1,60 @@
+// The marina's short-stay tariffs, and what each of them may be used for.
+
+part of berth
+
+// What one payment buys. A month is also limited by the calendar, and a season by its own dates.
+pub table Term | max_nights: Size {
+  nightly      | 1
+  weekly       | 7
+  monthly      | 31
+  seasonal     | 366
+}
+
+pub data Season { first_night: Date, last_night: Date }
+  where first_night <= last_night, "the season ends before it begins"
+
+// Both limits on a boat's length are inclusive. A tariff that lists no berths is for all of them.
+pub data Tariff {
+  name: Text,
+  term: Term,
+  price: Price,
+  season: Season,
+  min_length: Meters = 0,
+  max_length: Meters? = none,
+  berths: List<Text> = [],
+} where min_length <= (max_length else min_length), "min_length is above max_length"
+
+pub Tariff is Json
+
+// The night is in the tariff's season, and the boat and the berth are ones that it's for.
+pub spec fn is_permitted_on(tariff: Tariff, night: Night) -> Bool {
+  tariff.season.first_night <= night.date <= tariff.season.last_night
+    and tariff.min_length <= night.boat_length
+    and (if tariff.max_length is some(longest) { night.boat_length <= longest })
+    and (tariff.berths.is_empty() or any berth in tariff.berths { berth == night.berth })
+}
+
+fn Tariff.permits(self, night: Night) -> Bool {
+  claim result == is_permitted_on(self, night)
+
+  if night.date < @season.first_night or night.date > @season.last_night { return false }
+  if night.boat_length < @min_length { return false }
+  if @max_length is some(longest) and night.boat_length > longest { return false }
+  @berths.is_empty() or @berths.has(night.berth)
+}
+
+// A month ends on the morning of the same day of the next month, or of that month's last day if it
+// has no such day.
+pub spec fn is_within_a_month(first_night: Date, last_night: Date) -> Bool {
+  months = (last_night.year - first_night.year) * 12 + last_night.month - first_night.month
+  days_in_last_month = time.days_in_month(last_night.year, last_night.month)
+  months <= 0 or (months == 1 and last_night.day < min(first_night.day, days_in_last_month))
+}
+
+fn fits_in_a_month(first_night: Date, last_night: Date) -> Bool {
+  claim result == is_within_a_month(first_night, last_night)
+
+  // In the calendar's last month, no date is a month away.
+  month_later = first_night.plus_months(1) else return true
+  last_night < month_later
+}
