@@ -3,7 +3,7 @@
 
 pub module
 
-part tariffs
+part contracts, tariffs
 
 must only panic explicitly
 

@@ -1,7 +1,7 @@
 // Short ways to write the library's inputs in tests.
 
 import time { Date }
-import ./berth { Price, Season, Tariff, Term }
+import ./berth { BoatLength, Change, Contract, Price, Season, Tariff, Term }
 
 pub fn date(text: Str) -> Date { Date.parse(text) else panic("not a date") }
 
@@ -12,4 +12,13 @@ pub fn season(first_night: Str, last_night: Str) -> Season {
 // A tariff for any boat, berth and date, which is named after its term.
 pub fn tariff(term: Term, price: Price) -> Tariff {
   Tariff { name: term.name, term, price, season: season("0000-01-01", "9999-12-31") }
+}
+
+// A contract for a boat of 10 meters in berth A1.
+pub fn contract(starts: Str, annual_price: Price = 4000) -> Contract {
+  Contract { starts: date(starts), annual_price, berth: "A1", boat_length: 10 }
+}
+
+pub fn change(on: Str, berth: Str, boat_length: BoatLength) -> Change {
+  Change { on: date(on), berth, boat_length }
 }
