@@ -3,7 +3,7 @@
 
 pub module
 
-part contracts, tariffs
+part contracts, mixes, tariffs
 
 must only panic explicitly
 
