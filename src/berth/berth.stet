@@ -3,7 +3,7 @@
 
 pub module
 
-part contracts, mixes, tariffs
+part contracts, mixes, tariffs, mix_proofs
 
 must only panic explicitly
 
@@ -13,8 +13,10 @@ import time { Date }
 // An exact amount, in whole cents. The library doesn't care which currency it's in.
 pub type Money = Decimal(2)
 
-// The upper limit keeps a year of nightly prices well inside 64 bits of cents.
-pub type Price = Money where 0 <= it <= 1_000_000_000_000
+// This keeps a year of nightly prices well inside 64 bits of cents.
+pub const max_price: Money = 1_000_000_000_000
+
+pub type Price = Money where 0 <= it <= max_price
 
 pub type Meters = Decimal(2)
 pub type BoatLength = Meters where it > 0

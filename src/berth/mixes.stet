@@ -11,13 +11,75 @@ pub data Stay { tariff: Size, price: Price, from: Size, until: Size }
 
 pub data Mix { stays: List<Stay>, cost: Money }
 
+pub spec fn is_permitted(stay: Stay, tariffs: [Tariff], nights: [Night]) -> Bool {
+  tariff = tariffs.get(stay.tariff) else return false
+  stay.price == tariff.price and is_permitted_for(tariff, stay.from, stay.until, nights)
+}
+
+// The nights `from..until` fit in the tariff's term, and it's permitted on each of them.
+pub spec fn is_permitted_for(tariff: Tariff, from: Int, until: Int, nights: [Night]) -> Bool {
+  0 <= from < until <= nights.size
+    and until - from <= tariff.term.max_nights
+    and (tariff.term is not :monthly
+      or is_within_a_month(nights[from].date, nights[until - 1].date))
+    and every night in from..until { is_permitted_on(tariff, nights[night]) }
+}
+
+// Permitted stays pay for each of the first `held` nights once, and for no other night.
+pub spec fn pays_for(mix: Mix, held: Int, tariffs: [Tariff], nights: [Night]) -> Bool {
+  mix.cost == mix.stays.sum(stay => stay.price)
+    and (every stay in mix.stays { is_permitted(stay, tariffs, nights) and stay.until <= held })
+    and every night in 0..held {
+      mix.stays.count(stay => stay.from <= night < stay.until) == 1
+    }
+}
+
+// Permitted stays cover the first `held` nights. They may be in any order, overlap or run on.
+pub spec fn covers(stays: [Stay], held: Int, tariffs: [Tariff], nights: [Night]) -> Bool {
+  (every stay in stays { is_permitted(stay, tariffs, nights) }) and every night in 0..held {
+    any stay in stays { stay.from <= night < stay.until }
+  }
+}
+
+// There's no cheaper way to cover the first `held` nights.
+pub spec fn is_cheapest(mix: Mix, held: Int, tariffs: [Tariff], nights: [Night]) -> Bool {
+  every stays: List<Stay> {
+    if covers(stays, held, tariffs, nights) { mix.cost <= stays.sum(stay => stay.price) }
+  }
+}
+
+spec fn are_in_order(nights: [Night]) -> Bool {
+  every later in 0..nights.size {
+    every earlier in 0..later { nights[earlier].date < nights[later].date }
+  }
+}
+
 // Returns the cheapest mix for no nights, for the first night, for the first two and so on. The
 // list ends early if it comes to a night on which no tariff is permitted.
 fn cheapest_mixes(tariffs: [Tariff], nights: [Night]) -> List<Mix> {
   require nights.size <= 366
+  proved require are_in_order(nights)
+  claim 1 <= result.size <= nights.size + 1
+  claim are_bounded(result)
+  claim every held, mix in result { pays_for(mix, held, tariffs, nights) }
+  claim every held, mix in result { is_cheapest(mix, held, tariffs, nights) } by {
+    prove every stays: List<Stay> {
+      if covers(stays, held, tariffs, nights) { mix.cost <= stays.sum(stay => stay.price) }
+    } by {
+      no_cover_is_cheaper(stays, held, tariffs, nights, result)
+    }
+  }
+
+  claim if nights.get(result.size - 1) is some(night) {
+    every tariff in tariffs { not is_permitted_on(tariff, night) }
+  }
 
   var mixes: List<Mix> = [Mix { stays: [], cost: 0 }]
-  for _ in nights {
+  for done in 0..nights.size {
+    invariant mixes.size == done + 1 and are_bounded(mixes)
+    invariant every held, mix in mixes { pays_for(mix, held, tariffs, nights) }
+    invariant no_stay_improves(mixes, tariffs, nights)
+
     stay = best_last_stay(tariffs, nights, mixes) else break
     earlier = mixes[stay.from]
     mix = Mix { stays: earlier.stays + [stay], cost: earlier.cost + stay.price }
@@ -29,12 +91,53 @@ fn cheapest_mixes(tariffs: [Tariff], nights: [Night]) -> List<Mix> {
 
 // Returns the stay that ends the next mix, which is for `mixes.size` nights.
 fn best_last_stay(tariffs: [Tariff], nights: [Night], mixes: [Mix]) -> Stay? {
-  require 1 <= mixes.size <= nights.size
+  require 1 <= mixes.size <= nights.size <= 366
+  proved require are_in_order(nights) and are_bounded(mixes)
+  claim if result is some(stay) {
+    is_permitted(stay, tariffs, nights) and stay.until == mixes.size
+  }
+
+  claim every other: Stay {
+    if is_permitted(other, tariffs, nights) and other.until == mixes.size {
+      is_as_cheap(result, other, mixes)
+    }
+  }
+
+  claim if result is none {
+    every tariff in tariffs { not is_permitted_on(tariff, nights[mixes.size - 1]) }
+  }
 
   until = mixes.size
   var best: Stay? = none
   for index, tariff in tariffs {
+    invariant if best is some(stay) { is_permitted(stay, tariffs, nights) and stay.until == until }
+    invariant if best is none {
+      every tried in tariffs[..index] { not is_permitted_on(tried, nights[until - 1]) }
+    }
+
+    invariant every other: Stay {
+      if is_permitted(other, tariffs, nights) and other.until == until and other.tariff < index {
+        is_as_cheap(best, other, mixes)
+      }
+    }
+
     for from in reverse earliest_start(tariff, nights, until)..until {
+      invariant if best is some(stay) {
+        is_permitted(stay, tariffs, nights) and stay.until == until
+      }
+
+      invariant if best is none {
+        from == until
+          and every tried in tariffs[..index] { not is_permitted_on(tried, nights[until - 1]) }
+      }
+
+      invariant every other: Stay {
+        is_tried = other.tariff < index or (other.tariff == index and other.from >= from)
+        if is_permitted(other, tariffs, nights) and other.until == until and is_tried {
+          is_as_cheap(best, other, mixes)
+        }
+      }
+
       stay = Stay { tariff: index, price: tariff.price, from, until }
       if best is some(rival) and rank(rival, mixes) <= rank(stay, mixes) { continue }
       best = stay
@@ -47,7 +150,8 @@ fn best_last_stay(tariffs: [Tariff], nights: [Night], mixes: [Mix]) -> Stay? {
 // The lowest rank makes the best mix. Between equal costs, fewer stays are easier to read, and a
 // later start puts a week or a month that's cut short after the whole ones.
 fn rank(last: Stay, mixes: [Mix]) -> (Money, Int, Int) {
-  require last.from < mixes.size
+  require last.from < mixes.size <= 366
+  proved require are_bounded(mixes)
 
   earlier = mixes[last.from]
   (earlier.cost + last.price, earlier.stays.size, -last.from)
@@ -57,6 +161,12 @@ fn rank(last: Stay, mixes: [Mix]) -> (Money, Int, Int) {
 // itself if there's no such stay.
 fn earliest_start(tariff: Tariff, nights: [Night], until: Size) -> Size {
   require 1 <= until <= nights.size
+  proved require are_in_order(nights)
+  claim result <= until
+  claim if is_permitted_on(tariff, nights[until - 1]) { result < until }
+  claim every from in 0..until {
+    is_permitted_for(tariff, from, until, nights) == (from >= result)
+  }
 
   last_night = nights[until - 1].date
   var from = until

@@ -1,0 +1,47 @@
+// Why the mixes that are found are the cheapest.
+
+part of berth
+
+// No mix costs more than the highest price for each night, so its cost can't overflow.
+spec fn are_bounded(mixes: [Mix]) -> Bool {
+  every held, mix in mixes { 0 <= mix.cost <= max_price * held }
+}
+
+// Ending the next mix with `best` costs no more than ending it with `other`.
+spec fn is_as_cheap(best: Stay?, other: Stay, mixes: [Mix]) -> Bool {
+  best is some(stay)
+    and stay.from < mixes.size
+    and other.from < mixes.size
+    and mixes[stay.from].cost + stay.price <= mixes[other.from].cost + other.price
+}
+
+// Adding a permitted stay to one mix never gives a cheaper version of another.
+spec fn no_stay_improves(mixes: [Mix], tariffs: [Tariff], nights: [Night]) -> Bool {
+  every stay: Stay {
+    if is_permitted(stay, tariffs, nights) and stay.until < mixes.size {
+      mixes[stay.until].cost <= mixes[stay.from].cost + stay.price
+    }
+  }
+}
+
+// Some stay covers the last night held. It's still permitted if it's cut short there, and the other
+// stays cover the nights before it.
+proof fn no_cover_is_cheaper(
+  stays: [Stay],
+  held: Int,
+  tariffs: [Tariff],
+  nights: [Night],
+  mixes: [Mix],
+) {
+  require 0 <= held < mixes.size and mixes[0].cost == 0
+  require are_in_order(nights) and no_stay_improves(mixes, tariffs, nights)
+  require covers(stays, held, tariffs, nights)
+  claim mixes[held].cost <= stays.sum(stay => stay.price)
+  decreases held
+
+  if held > 0 and stays.find_where(stay => stay.from < held <= stay.until) is some(at) {
+    last = stays[at]
+    prove is_permitted(Stay { ..last, until: held }, tariffs, nights)
+    no_cover_is_cheaper(stays.without(at), last.from, tariffs, nights, mixes)
+  }
+}
