@@ -3,7 +3,7 @@
 
 pub module
 
-part contracts, mixes, refunds, tariffs, mix_proofs
+part contracts, mixes, perks, refunds, tariffs, mix_proofs
 
 must only panic explicitly
 

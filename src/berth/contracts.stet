@@ -2,13 +2,14 @@
 
 part of berth
 
-// A contract runs for a year from the night of `starts`. Its changes may be in any order.
+// A contract runs for a year from the night of `starts`. Its lists may be in any order.
 pub data Contract {
   starts: Date,
   annual_price: Price,
   berth: Text,
   boat_length: BoatLength,
   changes: List<Change> = [],
+  perks: List<Perk> = [],
 } where starts.year < 9999, "the contract would end after the year 9999"
 
 pub Contract is Json
@@ -16,14 +17,20 @@ pub Contract is Json
 // The berth and the boat from the night of `on`, until the next change.
 pub data Change { on: Date, berth: Text, boat_length: BoatLength }
 
-// These are most likely slips in a date, and guessing what was meant could misprice the refund.
-pub type ContractError = change_outside_contract(Date) | two_changes_on(Date)
+// These are most likely slips, and guessing what was meant could misprice the refund.
+pub type ContractError =
+  | change_outside_contract(Date)
+  | two_changes_on(Date)
+  | perk_outside_contract(Date)
+  | perks_too_costly
 
 ContractError is Shown {
   fn text(self) -> Text {
     match self {
       :change_outside_contract(date) => "the change on {date} is outside the contract's year"
       :two_changes_on(date) => "there are two changes on {date}"
+      :perk_outside_contract(date) => "the perk used on {date} is outside the contract's year"
+      :perks_too_costly => "the perks come to more than {max_price.text().with_commas()}"
     }
   }
 }
@@ -38,12 +45,33 @@ pub fn Contract.ends(self) -> Date {
 
 fn Contract.has_night(self, date: Date) -> Bool { @starts <= date < @ends() }
 
+// Changes and perks are dated within the year, no two changes share a date, and the perks' total is
+// a Price.
+pub spec fn is_well_formed(contract: Contract) -> Bool {
+  (every change in contract.changes { contract.starts <= change.on < contract.ends() })
+    and (every index, change in contract.changes {
+      every earlier in contract.changes[..index] { earlier.on != change.on }
+    })
+    and (every perk in contract.perks { contract.starts <= perk.used_on < contract.ends() })
+    and contract.perks.sum(perk => perk.price) <= max_price
+}
+
 fn Contract.check(self) fails ContractError {
+  claim if is_well_formed(self) { succeeds }
+
   var change_dates = Set<Date>()
-  for change in @changes {
+  for index, change in @changes {
+    invariant every date in change_dates {
+      any earlier in @changes[..index] { earlier.on == date }
+    }
+
     if not @has_night(change.on) { fail :change_outside_contract(change.on) }
     if change_dates.has(change.on) { fail :two_changes_on(change.on) }
     change_dates.add(change.on)
+  }
+
+  for perk in @perks {
+    if not @has_night(perk.used_on) { fail :perk_outside_contract(perk.used_on) }
   }
 }
 

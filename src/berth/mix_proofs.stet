@@ -45,3 +45,19 @@ proof fn no_cover_is_cheaper(
     no_cover_is_cheaper(stays.without(at), last.from, tariffs, nights, mixes)
   }
 }
+
+// The stays that pay for a longer time also cover a shorter one.
+proof fn longer_costs_no_less(
+  short: Mix,
+  held: Int,
+  long: Mix,
+  later: Int,
+  tariffs: [Tariff],
+  nights: [Night],
+) {
+  require held <= later
+  require is_cheapest(short, held, tariffs, nights) and pays_for(long, later, tariffs, nights)
+  claim short.cost <= long.cost
+
+  prove covers(long.stays, held, tariffs, nights)
+}

@@ -2,13 +2,14 @@
 
 part of berth
 
-// A contract, repriced for all of its leaving dates. `mixes[held]` is for leaving after that many
-// nights, on the date of `nights[held]`.
+// A contract, repriced for all of its leaving dates. `mixes[held]` and `perk_charges[held]` are for
+// leaving after that many nights, on the date of `nights[held]`.
 pub type Schedule {
   pub readonly contract: Contract,
   pub readonly tariffs: List<Tariff>,
   pub readonly nights: List<Night>,
   mixes: List<Mix>,
+  perk_charges: List<Price>,
 }
   claim are_nights_of(@contract, @nights)
   claim 1 <= @mixes.size <= @nights.size + 1 <= 367 and are_bounded(@mixes)
@@ -18,10 +19,25 @@ pub type Schedule {
   claim if @nights.get(@mixes.size - 1) is some(night) {
     every tariff in @tariffs { not is_permitted_on(tariff, night) }
   }
+  claim @perk_charges.size == @nights.size
+  claim every held, night in @nights {
+    @perk_charges[held] == owed_for(@contract.perks, night.date)
+  }
 
-// The settlement for an owner who leaves on the morning of `leaving`, and so doesn't hold its
-// night.
-pub data Quote { leaving: Date, nights_held: Size, mix: Mix, retained: Money, refund: Money }
+// The settlement for an owner who leaves on `leaving`, and so doesn't hold that night. The marina
+// retains the cost of the mix and the perk charges, unless `cap` says why it keeps less.
+pub data Quote {
+  leaving: Date,
+  nights_held: Size,
+  mix: Mix,
+  perk_charges: Money,
+  cap: Cap?,
+  retained: Money,
+  refund: Money,
+}
+
+// A `later_date` costs less than this one because a perk would have been earned by then.
+pub type Cap = annual_price | later_date(Date)
 
 // Why a leaving date has no quote. The cases hold the contract's start, its end, and the first
 // night that can't be priced.
@@ -49,7 +65,8 @@ pub fn Schedule.new(take contract: Contract, take tariffs: List<Tariff>) -> Sche
   contract.check()
   nights = contract.nights()
   mixes = cheapest_mixes(tariffs, nights)
-  Schedule { contract, tariffs, nights, mixes }
+  perk_charges = nights.map(night => perk_charges_on(night.date, contract.perks))
+  Schedule { contract, tariffs, nights, mixes, perk_charges }
 }
 
 pub fn Schedule.quote(self, leaving: Date) -> Quote fails Refusal {
@@ -71,13 +88,69 @@ pub fn Schedule.quote(self, leaving: Date) -> Quote fails Refusal {
   claim if succeeds { 0 <= result.retained <= @contract.annual_price }
   claim if succeeds { result.retained + result.refund == @contract.annual_price }
 
+  // Only perks that were used and not earned are charged.
+  claim if succeeds { result.perk_charges == owed_for(@contract.perks, leaving) }
+
+  // The marina keeps its charges, unless the annual price or a later date's charges are lower.
+  claim if succeeds { result.mix.cost + result.perk_charges == @charges(held) }
+  claim if succeeds { (result.cap is none) == (result.retained == @charges(held)) }
+  claim if succeeds { @is_lowest_from(held, result.retained) }
+
+  // Whatever is waived, the marina is paid for the nights that were held.
+  claim if succeeds {
+    result.retained >= min(result.mix.cost, @contract.annual_price)
+  }
+
   if leaving < @contract.starts { fail :before_start(@contract.starts) }
   if leaving >= @contract.ends() { fail :not_early(@contract.ends()) }
   nights_held = Size(time.days_between(@contract.starts, leaving))
   mix = @mixes.get(nights_held) else fail :no_tariff(@nights[@mixes.size - 1])
+  perk_charges = @perk_charges[nights_held]
 
-  retained = min(mix.cost, @contract.annual_price)
-  Quote { leaving, nights_held, mix, retained, refund: @contract.annual_price - retained }
+  (retained, cap) = @capped_charges(nights_held)
+  refund = @contract.annual_price - retained
+  Quote { leaving, nights_held, mix, perk_charges, cap, retained, refund }
+}
+
+// The amount is the lowest of the annual price and the charges for leaving after `held` nights or
+// more.
+pub spec fn Schedule.is_lowest_from(self, held: Int, amount: Money) -> Bool {
+  priced = min(@mixes.size, @nights.size)
+  0 <= held < priced
+    and amount <= @contract.annual_price
+    and (every later in held..priced { amount <= @charges(later) })
+    and (amount == @contract.annual_price
+      or any later in held..priced { amount == @charges(later) })
+}
+
+// A perk's charge vanishes on the day that it's earned, which could make a later refund larger. So
+// the owner is never charged more than they would be for staying on.
+fn Schedule.capped_charges(self, held: Size) -> (Money, Cap?) {
+  require held < @mixes.size and held < @nights.size
+  claim @is_lowest_from(held, result.0)
+  claim (result.1 is none) == (result.0 == @charges(held))
+  claim result.0 >= min(@mixes[held].cost, @contract.annual_price)
+
+  prove every later in held..@mixes.size { @mixes[held].cost <= @mixes[later].cost } by {
+    longer_costs_no_less(@mixes[held], held, @mixes[later], later, @tariffs, @nights)
+  }
+
+  var lowest = @charges(held), cap: Cap? = none
+  if @contract.annual_price < lowest { (lowest, cap) = (@contract.annual_price, :annual_price) }
+  for later in held + 1..min(@mixes.size, @nights.size) {
+    if @charges(later) < lowest {
+      (lowest, cap) = (@charges(later), :later_date(@nights[later].date))
+    }
+  }
+
+  (lowest, cap)
+}
+
+fn Schedule.charges(self, held: Size) -> Money {
+  require held < @mixes.size and held < @nights.size
+  claim result == @mixes[held].cost + owed_for(@contract.perks, @nights[held].date)
+
+  @mixes[held].cost + @perk_charges[held]
 }
 
 // Leaving later never produces a larger refund.

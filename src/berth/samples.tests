@@ -1,7 +1,7 @@
 // Short ways to write the library's inputs in tests.
 
 import time { Date }
-import ./berth { BoatLength, Change, Contract, Price, Season, Tariff, Term }
+import ./berth { BoatLength, Change, Contract, Perk, Price, Season, Tariff, Term }
 
 pub fn date(text: Str) -> Date { Date.parse(text) else panic("not a date") }
 
@@ -21,4 +21,8 @@ pub fn contract(starts: Str, annual_price: Price = 4000) -> Contract {
 
 pub fn change(on: Str, berth: Str, boat_length: BoatLength) -> Change {
   Change { on: date(on), berth, boat_length }
+}
+
+pub fn lift(price: Price, used_on: Str, earned_on: Str? = none) -> Perk {
+  Perk { name: "lift", price, used_on: date(used_on), earned_on: earned_on.map(on => date(on)) }
 }

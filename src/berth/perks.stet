@@ -1,0 +1,39 @@
+// Perks that came free with the annual contract, and have to be paid for if they weren't earned.
+
+part of berth
+
+// A perk is earned by leaving on or after `earned_on`. Without that date, it takes the whole year.
+pub data Perk { name: Text, price: Price, used_on: Date, earned_on: Date? = none }
+
+// A perk is `unused` for a leaving date that comes before it was used.
+pub type Standing = unused | earned | owed
+
+// The perk had been used by the day of leaving, and hadn't been earned.
+pub spec fn is_owed(perk: Perk, leaving: Date) -> Bool {
+  perk.used_on <= leaving
+    and (perk.earned_on is none or perk.earned_on is some(on) and leaving < on)
+}
+
+pub spec fn owed_for(perks: [Perk], leaving: Date) -> Money {
+  perks.sum(perk => if is_owed(perk, leaving) { perk.price } else { 0 })
+}
+
+pub fn Perk.standing(self, leaving: Date) -> Standing {
+  claim (result is :owed) == is_owed(self, leaving)
+
+  if leaving < @used_on { return :unused }
+  if @earned_on is some(earned_on) and earned_on <= leaving { :earned } else { :owed }
+}
+
+fn perk_charges_on(leaving: Date, perks: [Perk]) -> Price fails ContractError {
+  claim if succeeds { result == owed_for(perks, leaving) }
+  claim if perks.sum(perk => perk.price) <= max_price { succeeds }
+
+  var total: Price = 0
+  for perk in perks {
+    if perk.standing(leaving) is not :owed { continue }
+    total = Price.of(total + perk.price) else fail :perks_too_costly
+  }
+
+  total
+}

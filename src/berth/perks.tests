@@ -1,0 +1,45 @@
+import ./samples { contract, date, lift, tariff }
+
+// A contract for 2026 at 1,000, with nights at 10.
+fn with_perks(perks: [Perk]) -> Schedule {
+  Schedule(Contract { ..contract("2026-01-01", 1000), perks }, [tariff(:nightly, 10)])
+}
+
+test "a perk is charged from the day that it's used" {
+  schedule = with_perks([lift(150, "2026-01-11")])
+  expect schedule.quote(date("2026-01-10")).retained == 90
+  expect schedule.quote(date("2026-01-11")).retained == 100 + 150
+}
+
+test "a perk is free from the day that it's earned" {
+  schedule = with_perks([lift(5, "2026-01-02", "2026-01-21")])
+  expect schedule.quote(date("2026-01-20")).perk_charges == 5
+  expect schedule.quote(date("2026-01-21")).perk_charges == 0
+}
+
+test "leaving just before a perk is earned costs no more than staying to earn it" {
+  schedule = with_perks([lift(150, "2026-01-02", "2026-01-31")])
+  early = schedule.quote(date("2026-01-11"))
+  expect early.retained == 100 + 150 and early.cap is none
+
+  close = schedule.quote(date("2026-01-30"))
+  expect close.mix.cost == 290 and close.perk_charges == 150
+  expect close.retained == 300 and close.cap == :later_date(date("2026-01-31"))
+  expect schedule.quote(date("2026-01-31")).retained == 300
+}
+
+test "perks don't take the total above the annual price" {
+  quote = with_perks([lift(5000, "2026-01-01")]).quote(date("2026-01-01"))
+  expect quote.retained == 1000 and quote.refund == 0 and quote.cap == :annual_price
+}
+
+test "a perk has to be used in the contract's year" {
+  expect with_perks([lift(150, each("2025-12-31", "2027-01-01"))]) fails :perk_outside_contract(_)
+}
+
+test "perks that are too costly to add up are refused" {
+  expect with_perks([
+    lift(max_price, "2026-02-01"),
+    lift(0.01, "2026-03-01"),
+  ]) fails :perks_too_costly
+}
