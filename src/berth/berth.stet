@@ -3,12 +3,13 @@
 
 pub module
 
-part contracts, mixes, perks, refunds, tariffs, mix_proofs
+part contracts, mixes, perks, refunds, statements, tariffs, mix_proofs
 
 must only panic explicitly
 
 import json { Json }
 import time { Date }
+import unicode
 
 // An exact amount, in whole cents. The library doesn't care which currency it's in.
 pub type Money = Decimal(2)

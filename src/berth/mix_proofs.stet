@@ -2,9 +2,9 @@
 
 part of berth
 
-// No mix costs more than the highest price for each night, so its cost can't overflow.
+// A mix has at most one stay for each night, so its cost can't overflow.
 spec fn are_bounded(mixes: [Mix]) -> Bool {
-  every held, mix in mixes { 0 <= mix.cost <= max_price * held }
+  every held, mix in mixes { 0 <= mix.cost <= max_price * held and mix.stays.size <= held }
 }
 
 // Ending the next mix with `best` costs no more than ending it with `other`.

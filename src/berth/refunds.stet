@@ -25,12 +25,14 @@ pub type Schedule {
   }
 
 // The settlement for an owner who leaves on `leaving`, and so doesn't hold that night. The marina
-// retains the cost of the mix and the perk charges, unless `cap` says why it keeps less.
+// retains the cost of the mix and the perk charges, less anything waived, for which `cap` is the
+// reason.
 pub data Quote {
   leaving: Date,
   nights_held: Size,
   mix: Mix,
   perk_charges: Money,
+  waived: Money,
   cap: Cap?,
   retained: Money,
   refund: Money,
@@ -93,7 +95,8 @@ pub fn Schedule.quote(self, leaving: Date) -> Quote fails Refusal {
 
   // The marina keeps its charges, unless the annual price or a later date's charges are lower.
   claim if succeeds { result.mix.cost + result.perk_charges == @charges(held) }
-  claim if succeeds { (result.cap is none) == (result.retained == @charges(held)) }
+  claim if succeeds { result.retained + result.waived == @charges(held) }
+  claim if succeeds { (result.cap is none) == (result.waived == 0) }
   claim if succeeds { @is_lowest_from(held, result.retained) }
 
   // Whatever is waived, the marina is paid for the nights that were held.
@@ -108,8 +111,9 @@ pub fn Schedule.quote(self, leaving: Date) -> Quote fails Refusal {
   perk_charges = @perk_charges[nights_held]
 
   (retained, cap) = @capped_charges(nights_held)
+  waived = @charges(nights_held) - retained
   refund = @contract.annual_price - retained
-  Quote { leaving, nights_held, mix, perk_charges, cap, retained, refund }
+  Quote { leaving, nights_held, mix, perk_charges, waived, cap, retained, refund }
 }
 
 // The amount is the lowest of the annual price and the charges for leaving after `held` nights or

@@ -1,0 +1,77 @@
+// Writes a quote out for the owner to read.
+
+part of berth
+
+// Returns the stays and the perks that are charged for, and how they lead to the refund.
+pub fn Schedule.statement(self, leaving: Date) -> Text fails Refusal {
+  quote = @quote(leaving)
+  held = quote.nights_held.with_noun("night", "nights")
+  var sections: List<Text> = [
+    "Contract from {@contract.starts}, leaving on {leaving} after {held}\n",
+  ]
+  if quote.nights_held > 0 { sections.push(@stay_table(quote.mix)) }
+  if not @contract.perks.is_empty() { sections.push(perk_table(@contract.perks, leaving)) }
+  sections.push(total_table(quote, @contract.annual_price))
+  sections.join("\n")
+}
+
+// Stays that follow each other on one tariff share a line.
+fn Schedule.stay_table(self, mix: Mix) -> Text {
+  proved require mix.stays.size <= 366
+  proved require every stay in mix.stays { is_permitted(stay, @tariffs, @nights) }
+
+  var rows: List<List<Text>> = [
+    ["Tariff", "First night", "Last night", "Nights", "Price", "Charge"],
+  ]
+  for run in mix.stays.chunks_by(stay => stay.tariff) {
+    first = run.first() else panic("a run has a stay")
+    last = run.last() else panic("a run has a stay")
+    rows.push([
+      @tariffs[first.tariff].name,
+      "{@nights[first.from].date}",
+      "{@nights[last.until - 1].date}",
+      "{last.until - first.from}",
+      "{run.size} x {amount(first.price)}",
+      amount(first.price * run.size),
+    ])
+  }
+
+  unicode.format_table(rows, [:left, :left, :left, :right, :right, :right])
+}
+
+fn perk_table(perks: [Perk], leaving: Date) -> Text {
+  var rows: List<List<Text>> = [["Perk", "Used on", "Standing", "Charge"]]
+  for perk in perks {
+    (standing, charge): (Str, Money) = match perk.standing(leaving) {
+      :unused => ("not used by then", 0)
+      :earned => ("earned", 0)
+      :owed => ("not earned", perk.price)
+    }
+
+    rows.push([perk.name, "{perk.used_on}", standing, amount(charge)])
+  }
+
+  unicode.format_table(rows, [:left, :left, :left, :right])
+}
+
+fn total_table(quote: Quote, annual_price: Price) -> Text {
+  var rows: List<List<Text>> = [
+    ["Stays", amount(quote.mix.cost)],
+    ["Perks", amount(quote.perk_charges)],
+  ]
+  if quote.cap is some(cap) {
+    reason = match cap {
+      :annual_price => "Waived, as above the annual price"
+      :later_date(date) => "Waived, to match leaving on {date}"
+    }
+
+    rows.push([reason, "-{amount(quote.waived)}"])
+  }
+
+  rows.push(["Retained", amount(quote.retained)])
+  rows.push(["Prepaid", amount(annual_price)])
+  rows.push(["Refund", amount(quote.refund)])
+  unicode.format_table(rows, [:left, :right])
+}
+
+fn amount(money: Money) -> Text { money.text().with_commas() }
