@@ -3,7 +3,7 @@
 
 pub module
 
-part contracts, mixes, perks, refunds, statements, tariffs, mix_proofs
+part comparisons, contracts, mixes, perks, refunds, statements, tariffs, mix_proofs
 
 must only panic explicitly
 

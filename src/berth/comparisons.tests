@@ -1,0 +1,41 @@
+import ./samples { contract, date, season, tariff }
+
+// A contract for 2026, with nights at 10 until the end of June.
+fn at_price(annual_price: Price) -> Schedule {
+  nightly = Tariff { ..tariff(:nightly, 10), season: season("2026-01-01", "2026-06-30") }
+  Schedule(contract("2026-01-01", annual_price), [nightly])
+}
+
+fn texts(dates: [Date]) -> List<Text> { dates.map(each_date => "{each_date}") }
+
+test "the refund runs out when the stays reach the annual price" {
+  expect at_price(1000).refund_runs_out() == date("2026-04-11")
+  expect at_price(1000.01).refund_runs_out() == date("2026-04-12")
+  expect at_price(0).refund_runs_out() == date("2026-01-01")
+  expect at_price(5000).refund_runs_out() is none
+}
+
+test "the dates around a leaving date stay inside the contract" {
+  expect texts(at_price(1000).dates_around(date("2026-01-03")))
+    == ["2026-01-02", "2026-01-04", "2026-01-10", "2026-02-03", "2026-04-11"]
+  expect texts(at_price(5000).dates_around(date("2026-12-31")))
+    == ["2026-11-30", "2026-12-24", "2026-12-30"]
+}
+
+test "a comparison has each date once, in order, and says why one has no refund" {
+  others = ["2026-07-02", "2026-01-12", "2025-12-31", "2026-01-01", "2026-01-12", "2027-01-01"]
+  expect at_price(5000).comparison(date("2026-01-11"), others.map(text => date(text))) == """
+    Leaving on    Refund  Difference
+    2025-12-31                        the contract doesn't start until 2026-01-01
+    2026-01-01  5,000.00     +100.00
+    2026-01-11  4,900.00              the date given
+    2026-01-12  4,890.00      -10.00
+    2026-07-02                        no tariff covers the night of 2026-07-01 for a 10.00 m boat in berth A1
+    2027-01-01                        the contract runs its full year on 2027-01-01
+
+    """
+}
+
+test "there's nothing to compare with a date that has no quote" {
+  expect at_price(5000).comparison(date("2026-08-01"), []) fails :no_tariff(_)
+}
