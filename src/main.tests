@@ -1,0 +1,124 @@
+// These tests run the real main on a simulated machine.
+
+import server/scenarios { CommandResult, run_command, write_file }
+
+const contract_json: [u8] = embed "../examples/contract.json"
+const tariffs_json: [u8] = embed "../examples/tariffs.json"
+
+fn with_examples(scene: fn()) {
+  files = [("contract", contract_json), ("tariffs", tariffs_json)]
+  scenarios.run(main, autostart: false, files: files, scene)
+}
+
+fn leave(options: Str) -> CommandResult { run_command("contract tariffs --leaving {options}") }
+
+fn refused(exit_code: u8, message: Str) -> CommandResult {
+  CommandResult { exit_code, stderr: "berth-refund: {message}\n" }
+}
+
+test "an owner sells up in August" with scenarios {
+  with_examples(() => {
+    expected = """
+      Contract from 2026-04-01, leaving on 2026-08-14 after 135 nights
+
+      Tariff                 First night  Last night  Nights       Price    Charge
+      Summer month, to 10 m  2026-04-01   2026-05-31      61  2 x 590.00  1,180.00
+      Summer week, to 10 m   2026-06-01   2026-06-14      14  2 x 185.00    370.00
+      Summer night, to 10 m  2026-06-15   2026-06-19       5   5 x 34.00    170.00
+      Summer month, to 13 m  2026-06-20   2026-08-13      55  2 x 720.00  1,440.00
+
+      Perk         Used on     Standing    Charge
+      Lift ashore  2026-05-09  not earned  260.00
+      Hull wash    2026-05-10  earned        0.00
+
+      Stays     3,160.00
+      Perks       260.00
+      Retained  3,420.00
+      Prepaid   4,800.00
+      Refund    1,380.00
+
+      Leaving on    Refund  Difference
+      2026-07-14  2,100.00     +720.00
+      2026-08-07  1,514.00     +134.00
+      2026-08-13  1,380.00        0.00
+      2026-08-14  1,380.00              the date given
+      2026-08-15  1,380.00        0.00
+      2026-08-21  1,338.00      -42.00
+      2026-09-14    890.00     -490.00
+      2026-12-11      0.00   -1,380.00
+
+      """
+    expect leave("2026-08-14") == CommandResult { stdout: expected }
+  })
+}
+
+test "--compare chooses the other dates" with scenarios {
+  with_examples(() => {
+    expect leave("2026-08-14 --compare 2026-10-01 --compare 2026-04-01").stdout.ends_with("""
+      Leaving on    Refund  Difference
+      2026-04-01  4,800.00   +3,420.00
+      2026-08-14  1,380.00              the date given
+      2026-10-01    890.00     -490.00
+
+      """)
+  })
+}
+
+test "--all-dates compares the whole year" with scenarios {
+  with_examples(() => {
+    output = leave("2026-08-14 --all-dates").stdout
+    (_, some(rows)) = output.cut_text("Difference\n") else panic("there's no comparison")
+    expect rows.lines().size == 365
+    expect rows.starts_with("2026-04-01  4,800.00") and rows.contains("\n2027-03-31      0.00")
+    expect leave("2026-08-14 --all-dates --compare 2026-10-01").exit_code == 2
+  })
+}
+
+test "a date that has no refund exits with 1" with scenarios {
+  with_examples(() => {
+    expect leave("2026-03-31") == refused(1, "the contract doesn't start until 2026-04-01")
+    expect leave("2027-04-01") == refused(1, "the contract runs its full year on 2027-04-01")
+
+    write_file("contract", contract_json.replace("11.2", "13.5"))
+    expect leave("2026-08-14")
+      == refused(1, "no tariff covers the night of 2026-06-20 for a 13.50 m boat in berth C2")
+  })
+}
+
+test "a mistake in the contract exits with 2" with scenarios {
+  (right, wrong, message) = each(
+    ("4800.00", "-1", `"annual_price": must be 0 to 1000000000000`),
+    ("4800.00", "4800.005", `"annual_price": must have at most 2 digits after the point`),
+    ("9.5", "0", `"boat_length": must be more than 0`),
+    ("2026-06-20", "2025-06-20", "the change on 2025-06-20 is outside the contract's year"),
+    ("2026-05-09", "2027-05-09", "the perk used on 2027-05-09 is outside the contract's year"),
+    ("2026-04-01", "9999-04-01", "the contract would end after the year 9999"),
+  )
+  with_examples(() => {
+    write_file("contract", contract_json.replace(right, wrong))
+    expect leave("2026-08-14") == refused(2, "contract: {message}")
+  })
+}
+
+test "a mistake in the tariffs exits with 2" with scenarios {
+  (right, wrong, message) = each(
+    ("weekly", "daily", `"[1].term": must be nightly, weekly, monthly or seasonal`),
+    ("10.01", "14", `"[3]": min_length is above max_length`),
+    ("2026-09-30", "2025-09-30", `"[0].season": the season ends before it begins`),
+    (
+      "max_length",
+      "maxlength",
+      `"[0]": line 5: maxlength isn't allowed here. Did you mean max_length?`,
+    ),
+  )
+  with_examples(() => {
+    write_file("tariffs", tariffs_json.replace(right, wrong))
+    expect leave("2026-08-14") == refused(2, "tariffs: {message}")
+  })
+}
+
+test "a missing file exits with 2" with scenarios {
+  with_examples(() => {
+    expect run_command("contract x --leaving 2026-08-14") == refused(2, "x: no such file or folder")
+  })
+}
