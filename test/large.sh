@@ -1,0 +1,48 @@
+#!/bin/sh
+# Runs the built program on a leap year with a change of berth on every night, far more tariffs and
+# perks than a marina has, and the highest prices that it accepts.
+set -eu
+
+python3 - <<'PYTHON'
+import datetime
+import json
+
+days = [str(datetime.date(2028, 1, 1) + datetime.timedelta(n)) for n in range(366)]
+berths = [f"B{n}" for n in range(50)]
+
+
+def tariff(term, price):
+    season = {"first_night": days[0], "last_night": days[-1]}
+    return {"name": term, "term": term, "price": price, "season": season, "berths": berths}
+
+
+def save(name, value):
+    with open(name, "w") as file:
+        json.dump(value, file)
+
+
+save("contract.json", {
+    "starts": days[0],
+    "annual_price": 10**12,
+    "berth": "B0",
+    "boat_length": 10,
+    "changes": [{"on": day, "berth": berths[n % 50], "boat_length": 10} for n, day in enumerate(days)],
+    "perks": [{"name": "lift", "price": 1, "used_on": days[n % 366]} for n in range(10_000)],
+})
+terms = [("nightly", 40), ("weekly", 200), ("monthly", 600), ("seasonal", 9000)]
+save("many.json", [tariff(term, price + extra) for extra in range(500) for term, price in terms])
+save("costly.json", [tariff("nightly", 10**12)])
+PYTHON
+
+expect_line() {
+  grep -qE -- "$1" out || { echo "expected a line like '$1', but got: $(tail -n 380 out)"; exit 1; }
+}
+
+# The first 365 nights take twelve months at 600, and every perk has been used.
+"$PROGRAM" contract.json many.json --leaving 2028-12-31 --all-dates > out
+expect_line '^Retained +17,200\.00$'
+expect_line '^Refund +999,999,982,800\.00$'
+
+"$PROGRAM" contract.json costly.json --leaving 2028-12-31 --all-dates > out
+expect_line '^Stays +365,000,000,000,000\.00$'
+expect_line '^Refund +0\.00$'
