@@ -15,3 +15,15 @@ SPEC.md is silent on these. Each says what the program does until the owner deci
 4. The marina never keeps more than the annual price, and what it keeps and what it refunds add up to that price, to the cent.
 5. Leaving later never gets me a larger refund.
 6. I'm only charged for perks that I used and hadn't earned.
+
+## Other rules
+- The night of the leaving date isn't held, so leaving on the first day costs no nights.
+- A contract ends on the same date of the next year, or on 28 February if it began on the 29th. Leaving on or after that date isn't early, and is refused.
+- A month may start on any date, and ends on the morning of the same day of the next month, or of that month's last day if it has no such day.
+- A seasonal stay is one unbroken run of nights in its season. A season has years in its dates, so it doesn't repeat.
+- A stay runs on through a change of boat or berth if its tariff is for both.
+- Berth names are matched exactly, so "c2" isn't "C2".
+- A perk is charged if it was used on or before the leaving date. One that's dated later is shown as not used by then, and costs nothing.
+- Changes and the uses of perks have to be dated within the contract's year, and no two changes may share a date.
+- No price may be above 1,000,000,000,000.00, and nor may the perks that are owed on any one date, so that totals can't overflow.
+- Another date in a comparison that can't be priced is listed with the reason, and doesn't stop the refund.
