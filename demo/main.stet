@@ -23,5 +23,7 @@ fn main() {
 
   schedule = Schedule(contract, tariffs)
   quote = schedule.quote(in_2026(8, 14))
-  Console.print("{quote.mix.stays.size} stays cost {quote.mix.cost}, and {quote.refund} is refunded")
+  Console.print(
+    "{quote.mix.stays.size} stays cost {quote.mix.cost}, and {quote.refund} is refunded"
+  )
 }

@@ -61,3 +61,7 @@ test "there's no mix past a night that has no tariff" {
   expect cheapest_mixes([early, late], nights).size == 4
   expect cheapest_mixes([], nights).size == 1
 }
+
+test "one seasonal stay can last for all of a leap year" {
+  expect mix_for(366, [tariff(:seasonal, 5000)], contract("2028-01-01")) == "seasonal 0..366"
+}
