@@ -45,25 +45,49 @@ pub fn Contract.ends(self) -> Date {
 
 fn Contract.has_night(self, date: Date) -> Bool { @starts <= date < @ends() }
 
-// Changes and perks are dated within the year, no two changes share a date, and the perks' total is
-// a Price.
+// Its dates are sound, and the perks that are owed on any one date add up to a Price.
 pub spec fn is_well_formed(contract: Contract) -> Bool {
+  has_sound_dates(contract) and every date: Date { owed_for(contract.perks, date) <= max_price }
+}
+
+// Changes and perks are dated within the year, and no two changes share a date.
+pub spec fn has_sound_dates(contract: Contract) -> Bool {
   (every change in contract.changes { contract.starts <= change.on < contract.ends() })
     and (every index, change in contract.changes {
       every earlier in contract.changes[..index] { earlier.on != change.on }
     })
     and (every perk in contract.perks { contract.starts <= perk.used_on < contract.ends() })
-    and contract.perks.sum(perk => perk.price) <= max_price
+}
+
+// The contract really has the mistake that the error names.
+pub spec fn has_mistake(contract: Contract, error: ContractError) -> Bool {
+  match error {
+    :change_outside_contract(date) => {
+      not (contract.starts <= date < contract.ends())
+        and any change in contract.changes { change.on == date }
+    }
+    :two_changes_on(date) => any index, change in contract.changes {
+      change.on == date and any earlier in contract.changes[..index] { earlier.on == date }
+    }
+    :perk_outside_contract(date) => {
+      not (contract.starts <= date < contract.ends())
+        and any perk in contract.perks { perk.used_on == date }
+    }
+    :perks_too_costly => any date: Date { owed_for(contract.perks, date) > max_price }
+  }
 }
 
 fn Contract.check(self) fails ContractError {
-  claim if is_well_formed(self) { succeeds }
+  claim succeeds == has_sound_dates(self)
+  claim if fails error { has_mistake(self, error) }
 
   var change_dates = Set<Date>()
   for index, change in @changes {
     invariant every date in change_dates {
       any earlier in @changes[..index] { earlier.on == date }
     }
+
+    invariant every earlier in @changes[..index] { change_dates.has(earlier.on) }
 
     if not @has_night(change.on) { fail :change_outside_contract(change.on) }
     if change_dates.has(change.on) { fail :two_changes_on(change.on) }

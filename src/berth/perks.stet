@@ -27,7 +27,8 @@ pub fn Perk.standing(self, leaving: Date) -> Standing {
 
 fn perk_charges_on(leaving: Date, perks: [Perk]) -> Price fails ContractError {
   claim if succeeds { result == owed_for(perks, leaving) }
-  claim if perks.sum(perk => perk.price) <= max_price { succeeds }
+  claim succeeds == (owed_for(perks, leaving) <= max_price)
+  claim if fails error { error is :perks_too_costly }
 
   var total: Price = 0
   for perk in perks {
@@ -36,4 +37,20 @@ fn perk_charges_on(leaving: Date, perks: [Perk]) -> Price fails ContractError {
   }
 
   total
+}
+
+// Nothing is owed before the contract starts, and no more after it ends than on its last night. So
+// it's enough to add up the perks for each of its nights.
+proof fn some_night_owes_as_much(contract: Contract, nights: [Night], date: Date) {
+  require has_sound_dates(contract) and are_nights_of(contract, nights) and nights.size > 0
+  claim any night in nights {
+    owed_for(contract.perks, date) <= owed_for(contract.perks, night.date)
+  }
+
+  nearest = nights[max(0, min(time.days_between(contract.starts, date), nights.size - 1))]
+  prove every perk in contract.perks {
+    if is_owed(perk, date) { is_owed(perk, nearest.date) }
+  }
+
+  prove owed_for(contract.perks, date) <= owed_for(contract.perks, nearest.date)
 }

@@ -43,3 +43,10 @@ test "perks that are too costly to add up are refused" {
     lift(0.01, "2026-03-01"),
   ]) fails :perks_too_costly
 }
+
+test "the limit on perks is for those that are owed on the same date" {
+  second = lift(max_price, "2026-03-01")
+  one_at_a_time = with_perks([lift(max_price, "2026-02-01", "2026-03-01"), second])
+  expect one_at_a_time.quote(date(each("2026-02-28", "2026-03-01"))).perk_charges == max_price
+  expect with_perks([lift(0.01, "2026-02-01", "2026-03-02"), second]) fails :perks_too_costly
+}

@@ -60,6 +60,9 @@ Refusal is Shown {
 
 pub fn Schedule.new(take contract: Contract, take tariffs: List<Tariff>) -> Schedule
     fails ContractError {
+  // A contract is refused exactly when it has a mistake, whatever the tariffs are.
+  claim succeeds == is_well_formed(old contract)
+  claim if fails error { has_mistake(old contract, error) }
   claim if succeeds {
     result.contract == old contract and result.tariffs == old tariffs
   }
@@ -68,6 +71,10 @@ pub fn Schedule.new(take contract: Contract, take tariffs: List<Tariff>) -> Sche
   nights = contract.nights()
   mixes = cheapest_mixes(tariffs, nights)
   perk_charges = nights.map(night => perk_charges_on(night.date, contract.perks))
+  prove every date: Date { owed_for(contract.perks, date) <= max_price } by {
+    some_night_owes_as_much(contract, nights, date)
+  }
+
   Schedule { contract, tariffs, nights, mixes, perk_charges }
 }
 
