@@ -25,9 +25,22 @@ pub spec fn is_permitted_for(tariff: Tariff, from: Int, until: Int, nights: [Nig
     and every night in from..until { is_permitted_on(tariff, nights[night]) }
 }
 
-// Permitted stays pay for each of the first `held` nights once, and for no other night.
+// The first stay begins on the contract's first night, each of the others begins as the one before
+// it ends, and the last ends after `held` nights.
+pub spec fn are_back_to_back(stays: [Stay], held: Int) -> Bool {
+  held == nights_after(stays, stays.size)
+    and every index, stay in stays { stay.from == nights_after(stays, index) }
+}
+
+// How many nights have gone by when the first `count` stays are over.
+pub spec fn nights_after(stays: [Stay], count: Int) -> Int {
+  if stays.get(count - 1) is some(last) { last.until } else { 0 }
+}
+
+// Permitted stays pay for each of the first `held` nights once, in order, and for no other night.
 pub spec fn pays_for(mix: Mix, held: Int, tariffs: [Tariff], nights: [Night]) -> Bool {
   mix.cost == mix.stays.sum(stay => stay.price)
+    and are_back_to_back(mix.stays, held)
     and (every stay in mix.stays { is_permitted(stay, tariffs, nights) and stay.until <= held })
     and every night in 0..held {
       mix.stays.count(stay => stay.from <= night < stay.until) == 1

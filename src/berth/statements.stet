@@ -9,16 +9,15 @@ pub fn Schedule.statement(self, leaving: Date) -> Text fails Refusal {
   var sections: List<Text> = [
     "Contract from {@contract.starts}, leaving on {leaving} after {held}\n",
   ]
-  if quote.nights_held > 0 { sections.push(@stay_table(quote.mix)) }
+  if quote.nights_held > 0 { sections.push(@stay_table(quote.mix, quote.nights_held)) }
   if not @contract.perks.is_empty() { sections.push(perk_table(@contract.perks, leaving)) }
   sections.push(total_table(quote, @contract.annual_price))
   sections.join("\n")
 }
 
 // Stays that follow each other on one tariff share a line.
-fn Schedule.stay_table(self, mix: Mix) -> Text {
-  proved require mix.stays.size <= 366
-  proved require every stay in mix.stays { is_permitted(stay, @tariffs, @nights) }
+fn Schedule.stay_table(self, mix: Mix, held: Size) -> Text {
+  proved require mix.stays.size <= 366 and pays_for(mix, held, @tariffs, @nights)
 
   var rows: List<List<Text>> = [
     ["Tariff", "First night", "Last night", "Nights", "Price", "Charge"],
