@@ -3,7 +3,7 @@
 
 pub module
 
-part comparisons, contracts, mixes, perks, refunds, statements, tariffs, mix_proofs
+part comparisons, contracts, mixes, perks, refunds, runs, statements, tariffs, mix_proofs
 
 must only panic explicitly
 

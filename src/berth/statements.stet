@@ -22,16 +22,15 @@ fn Schedule.stay_table(self, mix: Mix, held: Size) -> Text {
   var rows: List<List<Text>> = [
     ["Tariff", "First night", "Last night", "Nights", "Price", "Charge"],
   ]
-  for run in mix.stays.chunks_by(stay => stay.tariff) {
-    first = run.first() else panic("a run has a stay")
-    last = run.last() else panic("a run has a stay")
+  for run in @runs(mix, held) {
+    tariff = @tariffs[run.tariff]
     rows.push([
-      @tariffs[first.tariff].name,
-      "{@nights[first.from].date}",
-      "{@nights[last.until - 1].date}",
-      "{last.until - first.from}",
-      "{run.size} x {amount(first.price)}",
-      amount(first.price * run.size),
+      tariff.name,
+      "{@nights[run.from].date}",
+      "{@nights[run.until - 1].date}",
+      "{run.until - run.from}",
+      "{run.count} x {amount(tariff.price)}",
+      amount(run.charge),
     ])
   }
 
