@@ -61,3 +61,15 @@ proof fn longer_costs_no_less(
 
   prove covers(long.stays, held, tariffs, nights)
 }
+
+// A night that's paid for has the tariff of the stay that pays for it.
+proof fn paid_nights_have_tariffs(mix: Mix, held: Int, tariffs: [Tariff], nights: [Night]) {
+  require held <= nights.size and pays_for(mix, held, tariffs, nights)
+  claim every night in 0..held {
+    any tariff in tariffs { is_permitted_on(tariff, nights[night]) }
+  } by {
+    if mix.stays.first_where(stay => stay.from <= night < stay.until) is some(stay) {
+      prove is_permitted_on(tariffs[stay.tariff], nights[night])
+    }
+  }
+}

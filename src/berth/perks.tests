@@ -50,3 +50,15 @@ test "the limit on perks is for those that are owed on the same date" {
   expect one_at_a_time.quote(date(each("2026-02-28", "2026-03-01"))).perk_charges == max_price
   expect with_perks([lift(0.01, "2026-02-01", "2026-03-02"), second]) fails :perks_too_costly
 }
+
+test "a waiver names the first of the later dates that cost the least" {
+  // Every date in the week after the perk is earned costs two weeks.
+  perks: List<Perk> = [lift(500, "2026-01-01", "2026-01-10")]
+  schedule = Schedule(Contract { ..contract("2026-01-01", 1000), perks }, [tariff(:weekly, 100)])
+  expect schedule.quote(date("2026-01-02")).cap == :later_date(date("2026-01-10"))
+}
+
+test "a waiver names the annual price if a later date is no lower" {
+  quote = with_perks([lift(5000, "2026-01-01", "2026-04-11")]).quote(date("2026-01-02"))
+  expect quote.retained == 1000 and quote.cap == :annual_price
+}

@@ -87,6 +87,7 @@ pub fn Schedule.quote(self, leaving: Date) -> Quote fails Refusal {
       any tariff in @tariffs { is_permitted_on(tariff, @nights[night]) }
     })
 
+  claim if fails refusal { @is_reason_to_refuse(leaving, refusal) }
   claim if succeeds { result.leaving == leaving and result.nights_held == held }
 
   // Every night that was held is paid for once, by the cheapest mix of permitted stays.
@@ -105,12 +106,14 @@ pub fn Schedule.quote(self, leaving: Date) -> Quote fails Refusal {
   claim if succeeds { result.retained + result.waived == @charges(held) }
   claim if succeeds { (result.cap is none) == (result.waived == 0) }
   claim if succeeds { @is_lowest_from(held, result.retained) }
+  claim if succeeds and result.cap is some(cap) { @is_reason_to_waive(held, result.retained, cap) }
 
   // Whatever is waived, the marina is paid for the nights that were held.
   claim if succeeds {
     result.retained >= min(result.mix.cost, @contract.annual_price)
   }
 
+  proof paid_nights_have_tariffs(@mixes[@mixes.size - 1], @mixes.size - 1, @tariffs, @nights)
   if leaving < @contract.starts { fail :before_start(@contract.starts) }
   if leaving >= @contract.ends() { fail :not_early(@contract.ends()) }
   nights_held = Size(time.days_between(@contract.starts, leaving))
@@ -121,6 +124,39 @@ pub fn Schedule.quote(self, leaving: Date) -> Quote fails Refusal {
   waived = @charges(nights_held) - retained
   refund = @contract.annual_price - retained
   Quote { leaving, nights_held, mix, perk_charges, waived, cap, retained, refund }
+}
+
+// A refusal names the end of the contract that the date is beyond, or else the first night that was
+// held and has no tariff.
+pub spec fn Schedule.is_reason_to_refuse(self, leaving: Date, refusal: Refusal) -> Bool {
+  match refusal {
+    :before_start(starts) => starts == @contract.starts and leaving < starts
+    :not_early(ends) => ends == @contract.ends() and leaving >= ends
+    :no_tariff(night) => {
+      index = time.days_between(@contract.starts, night.date)
+      night.date < leaving < @contract.ends()
+        and @nights.get(index) == night
+        and (every tariff in @tariffs { not is_permitted_on(tariff, night) })
+        and every earlier in 0..index {
+          any tariff in @tariffs { is_permitted_on(tariff, @nights[earlier]) }
+        }
+    }
+  }
+}
+
+// The annual price is only given as the reason if it's what is retained. A date is only given if
+// less is, and it's the first later date whose charges are that low.
+pub spec fn Schedule.is_reason_to_waive(self, held: Int, retained: Money, cap: Cap) -> Bool {
+  match cap {
+    :annual_price => retained == @contract.annual_price
+    :later_date(date) => {
+      later = time.days_between(@contract.starts, date)
+      0 <= held < later < min(@mixes.size, @nights.size)
+        and retained < @contract.annual_price
+        and retained == @charges(later)
+        and every sooner in held..later { retained < @charges(sooner) }
+    }
+  }
 }
 
 // The amount is the lowest of the annual price and the charges for leaving after `held` nights or
@@ -140,6 +176,7 @@ fn Schedule.capped_charges(self, held: Size) -> (Money, Cap?) {
   require held < @mixes.size and held < @nights.size
   claim @is_lowest_from(held, result.0)
   claim (result.1 is none) == (result.0 == @charges(held))
+  claim if result.1 is some(cap) { @is_reason_to_waive(held, result.0, cap) }
   claim result.0 >= min(@mixes[held].cost, @contract.annual_price)
 
   prove every later in held..@mixes.size { @mixes[held].cost <= @mixes[later].cost } by {
@@ -169,5 +206,26 @@ pub proof fn later_never_refunds_more(schedule: Schedule, earlier: Date, later: 
   require earlier <= later
   claim if schedule.quote(earlier) returns first and schedule.quote(later) returns second {
     second.refund <= first.refund
+  }
+}
+
+// An owner who is told that a charge was waived to match a later date could check that by asking
+// for that date's quote. It has the same refund with nothing waived, and a perk is earned by then.
+pub proof fn waiver_matches_its_date(schedule: Schedule, leaving: Date) {
+  claim if schedule.quote(leaving) returns first and first.cap is some(:later_date(date)) {
+    leaving < date
+      and schedule.quote(date) returns second
+      and second.refund == first.refund
+      and second.waived == 0
+      and second.perk_charges < first.perk_charges
+  }
+
+  if schedule.quote(leaving) returns first
+      and first.cap is some(:later_date(date))
+      and schedule.quote(date) returns second {
+    longer_costs_no_less(
+      first.mix, first.nights_held, second.mix, second.nights_held, schedule.tariffs,
+      schedule.nights,
+    )
   }
 }
