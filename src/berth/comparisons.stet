@@ -3,10 +3,22 @@
 part of berth
 
 // Returns every date on which the owner could leave early, in order.
-pub fn Schedule.leaving_dates(self) -> List<Date> { @nights.map(night => night.date) }
+pub fn Schedule.leaving_dates(self) -> List<Date> {
+  claim result.size == time.days_between(@contract.starts, @contract.ends())
+  claim every index, date in result { time.days_between(@contract.starts, date) == index }
+
+  @nights.map(night => night.date)
+}
 
 // Returns the first leaving date on which nothing is refunded, if any that can be priced is.
 pub fn Schedule.refund_runs_out(self) -> Date? {
+  claim if result is some(date) { @quote(date) returns quote and quote.refund == 0 }
+  claim every date: Date {
+    if @quote(date) returns quote {
+      (quote.refund == 0) == (result is some(first) and first <= date)
+    }
+  }
+
   for night in @nights {
     quote = @quote(night.date) catch refusal {
       if refusal is :no_tariff(_) { return none }
