@@ -46,26 +46,78 @@ pub fn Schedule.dates_around(self, leaving: Date) -> List<Date> {
   candidates.filter_map(date => date).filter(date => @contract.has_night(date))
 }
 
+// What leaving on another date would come to. `difference` is how much more would be refunded.
+type Outcome = priced(refund: Money, difference: Money) | refused(Refusal)
+
+data Compared { date: Date, outcome: Outcome }
+
+fn Schedule.compare(self, leaving: Date, others: [Date]) -> List<Compared> fails Refusal {
+  claim succeeds == (@quote(leaving) returns _)
+
+  // The leaving date and each of the others is there once, in order, and no other date is.
+  claim if succeeds {
+    every date: Date {
+      result.any(line => line.date == date) == (date == leaving or others.has(date))
+    }
+  }
+
+  claim if succeeds {
+    every index, line in result {
+      every earlier in result[..index] { earlier.date < line.date }
+    }
+  }
+
+  // Each has its own refund and how that differs from the leaving date's, or its own refusal.
+  claim if succeeds and @quote(leaving) returns actual {
+    every line in result {
+      match line.outcome {
+        :priced(refund, difference) => {
+          @quote(line.date) returns quote
+            and refund == quote.refund
+            and actual.refund + difference == refund
+        }
+        :refused(refusal) => @quote(line.date) fails reason and reason == refusal
+      }
+    }
+  }
+
+  actual = @quote(leaving)
+  dates = in_order(others + [leaving])
+  lines = dates.map(date => {
+    other = @quote(date) catch refusal { return Compared { date, outcome: :refused(refusal) } }
+    Compared { date, outcome: :priced(other.refund, other.refund - actual.refund) }
+  })
+
+  prove every index, line in lines { line.date == dates[index] }
+  prove every index, date in dates { lines[index].date == date }
+  prove every date: Date { lines.any(line => line.date == date) == dates.has(date) }
+  prove every date: Date { dates.has(date) == (date == leaving or others.has(date)) }
+  lines
+}
+
+// Returns each of the dates once, earliest first.
+fn in_order(dates: [Date]) -> List<Date> {
+  claim every date: Date { result.has(date) == dates.has(date) }
+  claim every index, date in result {
+    every earlier in result[..index] { earlier < date }
+  }
+
+  var distinct = dates.sorted()
+  distinct.dedup()
+  distinct
+}
+
 // Returns a table of the refunds on `leaving` and on the other dates, in date order. Only `leaving`
 // has to have a quote. For another date that has none, the table says why.
 pub fn Schedule.comparison(self, leaving: Date, others: [Date]) -> Text fails Refusal {
-  actual = @quote(leaving)
-  var dates = (others + [leaving]).sorted()
-  dates.dedup()
-
   var rows: List<List<Text>> = [["Leaving on", "Refund", "Difference"]]
-  for date in dates {
-    if date == leaving {
-      rows.push(["{date}", amount(actual.refund), "", "the date given"])
-      continue
-    }
-
-    other = @quote(date) catch refusal {
-      rows.push(["{date}", "", "", "{refusal}"])
-      continue
-    }
-
-    rows.push(["{date}", amount(other.refund), signed_amount(other.refund - actual.refund)])
+  for line in @compare(leaving, others) {
+    date = "{line.date}"
+    rows.push(match line.outcome {
+      :priced(refund, _) if line.date == leaving => [date, amount(refund), "", "the date given"]
+      :priced(refund, difference) => [date, amount(refund), signed_amount(difference)]
+      :refused(refusal) => [date, "", "", "{refusal}"]
+    })
   }
 
   unicode.format_table(rows, [:left, :right, :right])
