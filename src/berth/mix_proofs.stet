@@ -34,7 +34,7 @@ proof fn no_cover_is_cheaper(
   mixes: [Mix],
 ) {
   require 0 <= held < mixes.size and mixes[0].cost == 0
-  require are_in_order(nights) and no_stay_improves(mixes, tariffs, nights)
+  require are_consecutive(nights) and no_stay_improves(mixes, tariffs, nights)
   require covers(stays, held, tariffs, nights)
   claim mixes[held].cost <= stays.sum(stay => stay.price)
   decreases held
@@ -71,5 +71,12 @@ proof fn paid_nights_have_tariffs(mix: Mix, held: Int, tariffs: [Tariff], nights
     if mix.stays.first_where(stay => stay.from <= night < stay.until) is some(stay) {
       prove is_permitted_on(tariffs[stay.tariff], nights[night])
     }
+  }
+}
+
+// The table's limit on a month never cuts one short.
+proof fn month_has_at_most_31_nights(first_night: Date, last_night: Date) {
+  claim if is_within_a_month(first_night, last_night) {
+    time.days_between(first_night, last_night) < 31
   }
 }

@@ -19,9 +19,7 @@ pub spec fn is_permitted(stay: Stay, tariffs: [Tariff], nights: [Night]) -> Bool
 // The nights `from..until` fit in the tariff's term, and it's permitted on each of them.
 pub spec fn is_permitted_for(tariff: Tariff, from: Int, until: Int, nights: [Night]) -> Bool {
   0 <= from < until <= nights.size
-    and until - from <= tariff.term.max_nights
-    and (tariff.term is not :monthly
-      or is_within_a_month(nights[from].date, nights[until - 1].date))
+    and is_within_term(tariff.term, nights[from].date, nights[until - 1].date)
     and every night in from..until { is_permitted_on(tariff, nights[night]) }
 }
 
@@ -61,17 +59,15 @@ pub spec fn is_cheapest(mix: Mix, held: Int, tariffs: [Tariff], nights: [Night])
   }
 }
 
-spec fn are_in_order(nights: [Night]) -> Bool {
-  every later in 0..nights.size {
-    every earlier in 0..later { nights[earlier].date < nights[later].date }
-  }
+spec fn are_consecutive(nights: [Night]) -> Bool {
+  every index, night in nights { time.days_between(nights[0].date, night.date) == index }
 }
 
 // Returns the cheapest mix for no nights, for the first night, for the first two and so on. The
 // list ends early if it comes to a night on which no tariff is permitted.
 fn cheapest_mixes(tariffs: [Tariff], nights: [Night]) -> List<Mix> {
   require nights.size <= 366
-  proved require are_in_order(nights)
+  proved require are_consecutive(nights)
   claim 1 <= result.size <= nights.size + 1
   claim are_bounded(result)
   claim every held, mix in result { pays_for(mix, held, tariffs, nights) }
@@ -105,7 +101,7 @@ fn cheapest_mixes(tariffs: [Tariff], nights: [Night]) -> List<Mix> {
 // Returns the stay that ends the next mix, which is for `mixes.size` nights.
 fn best_last_stay(tariffs: [Tariff], nights: [Night], mixes: [Mix]) -> Stay? {
   require 1 <= mixes.size <= nights.size <= 366
-  proved require are_in_order(nights) and are_bounded(mixes)
+  proved require are_consecutive(nights) and are_bounded(mixes)
   claim if result is some(stay) {
     is_permitted(stay, tariffs, nights) and stay.until == mixes.size
   }
@@ -173,8 +169,8 @@ fn rank(last: Stay, mixes: [Mix]) -> (Money, Int, Int) {
 // Returns the first night of the longest stay on this tariff that ends at `until`. That's `until`
 // itself if there's no such stay.
 fn earliest_start(tariff: Tariff, nights: [Night], until: Size) -> Size {
-  require 1 <= until <= nights.size
-  proved require are_in_order(nights)
+  require 1 <= until <= nights.size <= 366
+  proved require are_consecutive(nights)
   claim result <= until
   claim if is_permitted_on(tariff, nights[until - 1]) { result < until }
   claim every from in 0..until {
@@ -182,6 +178,14 @@ fn earliest_start(tariff: Tariff, nights: [Night], until: Size) -> Size {
   }
 
   last_night = nights[until - 1].date
+  prove every first in 0..until {
+    is_within_term(tariff.term, nights[first].date, last_night)
+      == (until - first <= tariff.term.max_nights
+        and (tariff.term is not :monthly or is_within_a_month(nights[first].date, last_night)))
+  } by {
+    month_has_at_most_31_nights(nights[first].date, last_night)
+  }
+
   var from = until
   while from > 0 and until - from < tariff.term.max_nights {
     night = nights[from - 1]

@@ -43,6 +43,17 @@ fn Tariff.permits(self, night: Night) -> Bool {
   @berths.is_empty() or @berths.has(night.berth)
 }
 
+// One payment lasts from the first night to the last. This leaves out `max_nights`, so that a slip
+// in that table fails a proof. Only its season limits a seasonal stay.
+pub spec fn is_within_term(term: Term, first_night: Date, last_night: Date) -> Bool {
+  match term {
+    :nightly => last_night <= first_night
+    :weekly => time.days_between(first_night, last_night) < 7
+    :monthly => is_within_a_month(first_night, last_night)
+    :seasonal => true
+  }
+}
+
 // A month ends on the morning of the same day of the next month, or of that month's last day if it
 // has no such day.
 pub spec fn is_within_a_month(first_night: Date, last_night: Date) -> Bool {
