@@ -1,102 +1,11 @@
-// Compares the library with a slow model of the rules, on generated marinas. Every season ends
-// within 50 days of the contract's start, so that the model can try everything.
+// Compares the library with a slow model of the rules, on every date of generated marinas' years.
 
-import ./samples { date }
+import ./marinas { Marina, TariffPlan, When, month_length }
 
-const horizon = 50
-
-type Offset = Int where 0 <= it < horizon
-type Length = Int where 9 <= it <= 11
-type Amount = Int where 0 <= it <= 400
-type Quay = east | west
-
-data TariffPlan {
-  term: Term,
-  price: Amount,
-  season: (Offset, Offset)?,
-  lengths: (Length, Length)?,
-  quay: Quay?,
-}
-
-data Marina {
-  starts: Offset,
-  annual_price: u16,
-  rack_rate: Amount?,
-  tariffs: [TariffPlan; 5],
-  changes: [(Offset, Quay, Length)?; 3],
-  perks: [(Amount, Offset, Offset?)?; 3],
-}
-
-// Contracts start between mid-January and early March, so their months have uneven lengths.
-fn Marina.day(self, offset: Int) -> Date {
-  date("2028-01-15").plus_days(@starts + offset) else panic("the date is in 2028")
-}
-
-fn Marina.tariff(self, plan: TariffPlan) -> Tariff {
-  (one_night, other_night) = plan.season else (0, horizon - 1)
-  (one_length, other_length) = plan.lengths else (9, 11)
-  Tariff {
-    name: plan.term.name,
-    term: plan.term,
-    price: Money.units(plan.price),
-    season: Season {
-      first_night: @day(min(one_night, other_night)),
-      last_night: @day(max(one_night, other_night)),
-    },
-    min_length: Meters(min(one_length, other_length)),
-    max_length: Meters(max(one_length, other_length)),
-    berths: if plan.quay is some(quay) { [quay.name] } else { [] },
-  }
-}
-
-// A rack rate is a nightly tariff for everyone. Without one, there may be nights with no tariff.
-fn Marina.all_tariffs(self) -> List<Tariff> {
-  var tariffs = @tariffs.map(plan => @tariff(plan))
-  if @rack_rate is some(price) {
-    tariffs.push(@tariff(TariffPlan {
-      term: :nightly,
-      price,
-      season: none,
-      lengths: none,
-      quay: none,
-    }))
-  }
-
-  tariffs
-}
-
-fn Marina.contract(self) -> Contract {
-  var contract = Contract {
-    starts: @day(0),
-    annual_price: Money.units(Int(@annual_price)),
-    berth: "east",
-    boat_length: 10,
-  }
-
-  for planned in @changes {
-    (on, quay, length) = planned else continue
-    if contract.changes.any(change => change.on == @day(on)) { continue }
-    contract.changes.push(Change { on: @day(on), berth: quay.name, boat_length: Meters(length) })
-  }
-
-  for planned in @perks {
-    (price, used, earned) = planned else continue
-    earned_on = earned.map(offset => @day(offset))
-    contract.perks.push(Perk {
-      name: "",
-      price: Money.units(price),
-      used_on: @day(used),
-      earned_on,
-    })
-  }
-
-  contract
-}
-
-// Walks through the days, and says for each night whether the tariff may be used.
+// Walks through the year, and says for each night whether the tariff may be used.
 fn usable_nights(marina: Marina, contract: Contract, tariff: Tariff) -> List<Bool> {
   var berth = copy contract.berth, length = contract.boat_length, usable = List<Bool>()
-  for offset in 0..horizon {
+  for offset in 0..marina.night_count() {
     day = marina.day(offset)
     for change in contract.changes {
       if change.on == day { (berth, length) = (change.berth, change.boat_length) }
@@ -117,23 +26,25 @@ fn nights_bought(term: Term, first: Date) -> Int {
     :nightly => 1
     :weekly => 7
     :monthly => {
-      lengths = [31, 29, 31, 30, 31]  // These are the months of 2028.
-      lengths[first.month - 1] - first.day + min(first.day, lengths[first.month])
+      rest_of_month = month_length(first.year, first.month) - first.day
+      rest_of_month + min(first.day, month_length(first.year, first.month + 1))
     }
-    :seasonal => horizon
+    :seasonal => 1000
   }
 }
 
-// Returns the lowest cost of each number of nights, by buying every stay on every night.
-fn model_costs(marina: Marina, contract: Contract) -> List<Money?> {
+// Returns the lowest cost of each number of nights, by buying every stay on every night. It ends
+// with the last leaving date that can be priced.
+fn model_costs(marina: Marina, contract: Contract) -> List<Money> {
   tariffs = marina.all_tariffs()
   usable = tariffs.map(tariff => usable_nights(marina, contract, tariff))
-  var costs = List<Money?>.filled(horizon + 1, none)
+  most_held = marina.night_count() - 1
+  var costs = List<Money?>.filled(most_held + 1, none)
   costs[0] = Money(0)
-  for first in 0..horizon {
+  for first in 0..most_held {
     so_far = costs[first] else break
     for index, tariff in tariffs {
-      for night in first..min(first + nights_bought(tariff.term, marina.day(first)), horizon) {
+      for night in first..min(first + nights_bought(tariff.term, marina.day(first)), most_held) {
         if not usable[index][night] { break }
         total = so_far + tariff.price
         costs[night + 1] = min(total, costs[night + 1] else total)
@@ -141,7 +52,7 @@ fn model_costs(marina: Marina, contract: Contract) -> List<Money?> {
     }
   }
 
-  costs
+  costs.filter_map(cost => cost)
 }
 
 fn model_perks(contract: Contract, leaving: Date) -> Money {
@@ -150,26 +61,76 @@ fn model_perks(contract: Contract, leaving: Date) -> Money {
   used.sum(perk => perk.price) - earned.sum(perk => perk.price)
 }
 
-test "every leaving date matches the model" (marina: Marina) {
+fn expect_to_match_the_model(marina: Marina) {
   contract = marina.contract()
-  schedule = Schedule(contract, marina.all_tariffs())
+  schedule = marina.schedule()
   costs = model_costs(marina, contract)
 
-  var retained: Money = contract.annual_price
-  for held, cost in reverse costs {
+  // Going backward, `lowest` is what has set the amount that's retained.
+  var retained: Money = contract.annual_price, lowest = Cap.annual_price, runs_out: Date? = none
+  for held, stays in reverse costs {
     leaving = marina.day(held)
-    if cost is some(stays) {
-      retained = min(retained, stays + model_perks(contract, leaving))
-      quote = schedule.quote(leaving)
-      expect quote.mix.cost == stays
-      expect quote.refund == contract.annual_price - retained
-    } else {
-      expect schedule.quote(leaving) fails :no_tariff(_)
+    perks = model_perks(contract, leaving)
+    if stays + perks <= retained and stays + perks < contract.annual_price {
+      (retained, lowest) = (stays + perks, :later_date(leaving))
     }
+
+    if retained == contract.annual_price { runs_out = leaving }
+
+    quote = schedule.quote(leaving)
+    expect quote.mix.cost == stays and quote.perk_charges == perks
+    expect quote.refund == contract.annual_price - retained
+    expect quote.waived == stays + perks - retained
+    expect quote.cap == if stays + perks > retained { some(lowest) } else { none }
+  }
+
+  expect schedule.refund_runs_out() == runs_out
+
+  ends = marina.day(marina.night_count())
+  expect refusal(schedule, marina.day(-1)) == :before_start(contract.starts)
+  expect refusal(schedule, ends) == :not_early(ends)
+  for held in costs.size..marina.night_count() {
+    expect refusal(schedule, marina.day(held)) is some(:no_tariff(night))
+      and night.date == marina.day(costs.size - 1)
   }
 }
 
-test "listing the inputs backward changes no refund" (marina: Marina, held: Offset) {
+fn refusal(schedule: Schedule, leaving: Date) -> Refusal? {
+  _ = schedule.quote(leaving) catch reason { return reason }
+  none
+}
+
+test "every leaving date matches the model" (marina: Marina) { expect_to_match_the_model(marina) }
+
+fn plan(term: Term, price: marinas.Amount, season: (When?, When?) = (none, none)) -> TariffPlan {
+  TariffPlan { term, price, season, lengths: none, quay: none }
+}
+
+// Drawn marinas only meet these cases by chance. Here a season begins before the contract, a change
+// and a perk are on its last night, and perks are earned on that night and after it has ended.
+test "years that start at the calendar's edges match the model" {
+  expect_to_match_the_model(Marina {
+    starts: each((2026, 1, 31), (2026, 12, 31), (2027, 3, 1), (2028, 2, 29), (2099, 11, 30)),
+    unit: :small,
+    annual_price: each(none, some(1500)),
+    rack_rate: 9,
+    tariffs: [
+      plan(:weekly, 45),
+      plan(:monthly, 150),
+      plan(:monthly, 140, (:anytime(100), :before_end(0))),
+      plan(:seasonal, 100, (:after_start(-10), :after_start(25))),
+      plan(:seasonal, 30, (:before_end(8), none)),
+    ],
+    changes: [(:before_end(0), :west, 11), none, none],
+    perks: [
+      (200, :after_start(0), :before_end(0)),
+      (70, :anytime(200), :before_end(-1)),
+      (5, :before_end(0), none),
+    ],
+  })
+}
+
+test "listing the inputs backward changes no refund" (marina: Marina, when: When) {
   contract = marina.contract()
   backward = Contract {
     ..contract,
@@ -177,8 +138,8 @@ test "listing the inputs backward changes no refund" (marina: Marina, held: Offs
     perks: contract.perks.reversed(),
   }
 
-  expect refund_or_none(contract, marina.all_tariffs(), marina.day(held))
-    == refund_or_none(backward, marina.all_tariffs().reversed(), marina.day(held))
+  expect refund_or_none(contract, marina.all_tariffs(), marina.night(when))
+    == refund_or_none(backward, marina.all_tariffs().reversed(), marina.night(when))
 }
 
 fn refund_or_none(contract: Contract, tariffs: [Tariff], leaving: Date) -> Money? {

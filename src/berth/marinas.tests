@@ -1,0 +1,144 @@
+// Generated marinas, for the tests that draw their inputs. Their calendar is written out here, so
+// that it shares no mistake with the library's.
+
+import time { Date }
+import ./berth { Change, Contract, Meters, Money, Perk, Schedule, Season, Tariff, Term }
+
+pub type Offset = Int where -10 <= it < 50
+pub type FarOffset = Int where -400 <= it <= 800
+
+// Most dates are near one end of the contract, so that they often meet. Any may be outside it.
+pub type When = after_start(Offset) | before_end(Offset) | anytime(FarOffset)
+
+// These years lead into a plain February, a leap one, and that of 2100, which isn't.
+pub type Year = Int where 2026 <= it <= 2028 or it == 2099
+pub type Month = Int where 1 <= it <= 12
+pub type Day = Int where 1 <= it <= 31
+
+pub type Length = Int where 9 <= it <= 11
+pub type Amount = Int where 0 <= it <= 400
+pub type Quay = east | west
+
+// Every amount is in one of these units, so that amounts are printed with and without commas.
+pub table Unit | cents: Int {
+  small        | 1
+  medium       | 997
+  large        | 100_000_000
+}
+
+// A season that lacks an end runs well beyond that end of the contract.
+pub data TariffPlan {
+  term: Term,
+  price: Amount,
+  season: (When?, When?),
+  lengths: (Length, Length?)?,
+  quay: Quay?,
+}
+
+// A rack rate is a nightly tariff for everyone. Without one, there may be nights with no tariff.
+// Without an annual price, it's more than any charges can come to.
+pub data Marina {
+  starts: (Year, Month, Day),
+  unit: Unit,
+  annual_price: u16?,
+  rack_rate: Amount?,
+  tariffs: [TariffPlan; 5],
+  changes: [(When, Quay, Length)?; 3],
+  perks: [(Amount, When, When?)?; 3],
+}
+
+// A month of 13 is the next year's January.
+pub fn month_length(year: Int, month: Int) -> Int {
+  is_leap = year % 4 == 0 and (year % 100 != 0 or year % 400 == 0)
+  [31, if is_leap { 29 } else { 28 }, 31, 30, 31, 30, 31, 31, 30, 31, 30, 31, 31][month - 1]
+}
+
+fn date_or_month_end(year: Int, month: Int, day: Int) -> Date {
+  Date.of(year, month, min(day, month_length(year, month))) else panic("that month has the day")
+}
+
+// Returns the date that's this many days into the contract.
+pub fn Marina.day(self, offset: Int) -> Date {
+  (year, month, day) = @starts
+  date_or_month_end(year, month, day).plus_days(offset) else panic("it's in the calendar")
+}
+
+pub fn Marina.night_count(self) -> Int {
+  first = @day(0)
+  time.days_between(first, date_or_month_end(first.year + 1, first.month, first.day))
+}
+
+fn Marina.offset(self, when: When) -> Int {
+  match when {
+    :after_start(days) => days
+    :before_end(days) => @night_count() - 1 - days
+    :anytime(days) => days
+  }
+}
+
+pub fn Marina.date(self, when: When) -> Date { @day(@offset(when)) }
+
+// Returns the contract's night that's nearest to that date.
+pub fn Marina.night(self, when: When) -> Date { @day(@offset(when).clamp(0, @night_count() - 1)) }
+
+fn Marina.money(self, amount: Int) -> Money { Money.units(amount * @unit.cents) }
+
+fn Marina.tariff(self, name: Str, plan: TariffPlan) -> Tariff {
+  one_night = @date(plan.season.0 else :anytime(-400))
+  other_night = @date(plan.season.1 else :anytime(800))
+  (one_length, other_length) = plan.lengths else (9, none)
+  Tariff {
+    name,
+    term: plan.term,
+    price: @money(plan.price),
+    season: Season {
+      first_night: min(one_night, other_night),
+      last_night: max(one_night, other_night),
+    },
+    min_length: Meters(min(one_length, other_length else one_length)),
+    max_length: other_length.map(length => Meters(max(one_length, length))),
+    berths: if plan.quay is some(quay) { [quay.name] } else { [] },
+  }
+}
+
+// No two of them have the same name.
+pub fn Marina.all_tariffs(self) -> List<Tariff> {
+  var tariffs = List<Tariff>()
+  for index, plan in @tariffs { tariffs.push(@tariff("{plan.term.name} {index}", plan)) }
+  if @rack_rate is some(price) {
+    plan = TariffPlan { term: :nightly, price, season: (none, none), lengths: none, quay: none }
+    tariffs.push(@tariff("rack rate", plan))
+  }
+
+  tariffs
+}
+
+pub fn Marina.contract(self) -> Contract {
+  var contract = Contract {
+    starts: @day(0),
+    annual_price: @money(@annual_price.map(price => Int(price)) else 200_000),
+    berth: "east",
+    boat_length: 10,
+  }
+
+  for planned in @changes {
+    (when, quay, length) = planned else continue
+    on = @night(when)
+    if contract.changes.any(change => change.on == on) { continue }
+    contract.changes.push(Change { on, berth: quay.name, boat_length: Meters(length) })
+  }
+
+  for index, planned in @perks {
+    (price, used, earned) = planned else continue
+    contract.perks.push(Perk {
+      name: "perk {index}",
+      price: @money(price),
+      used_on: @night(used),
+      earned_on: earned.map(when => @date(when)),
+    })
+  }
+
+  contract
+}
+
+pub fn Marina.schedule(self) -> Schedule { Schedule(@contract(), @all_tariffs()) }
