@@ -1,3 +1,5 @@
+import ./marinas { Marina, When }
+import ./printed { money, rows, signed_money }
 import ./samples { contract, date, lift, tariff }
 
 // A contract for 2026 at 1,000, with nights at 40 and weeks at 180.
@@ -59,4 +61,110 @@ test "a statement says why a charge was waived" {
 test "a name can't add a line to a statement" {
   forged = Perk { ..lift(1, "2026-01-01"), name: "lift\nRefund 9,999.00" }
   expect not with_perks([forged]).statement(date("2026-01-02")).contains("\nRefund 9")
+}
+
+// Checks that the lines have each held night once, at their tariffs' prices, and returns their
+// total.
+fn read_stays(printed: Str, marina: Marina, quote: Quote) -> Money {
+  lines = rows(printed)
+  tariffs = marina.all_tariffs()
+  expect lines[0] == ["Tariff", "First night", "Last night", "Nights", "Price", "Charge"]
+
+  var listed = 0, total: Money = 0, previous = ""
+  for line in lines[1..] {
+    [name, first, last, nights, rate, charge] = line else panic("a stay's line has six cells")
+    night_count = nights.to_int() else panic("the nights are a number")
+    until = listed + night_count
+    expect night_count > 0
+      and date(first) == marina.day(listed)
+      and date(last) == marina.day(until - 1)
+
+    stays = quote.mix.stays.filter(stay => listed <= stay.from < until)
+    expect stays.all(stay => tariffs[stay.tariff].name == name and stay.until <= until)
+    expect name != previous
+
+    (count, some(price)) = rate.cut_text(" x ") else panic("a price has a count")
+    expect count.to_int() == stays.size and money(price) == tariffs[stays[0].tariff].price
+    expect money(charge) == money(price) * stays.size
+    (listed, total, previous) = (until, total + money(charge), name)
+  }
+
+  expect marina.day(listed) == quote.leaving
+  total
+}
+
+// Checks that each perk has its own line, and returns the total of their charges.
+fn read_perks(printed: Str, perks: [Perk], leaving: Date) -> Money {
+  lines = rows(printed)
+  expect lines[0] == ["Perk", "Used on", "Standing", "Charge"] and lines.size == perks.size + 1
+  for index, perk in perks {
+    [name, used_on, standing, charge] = lines[index + 1] else panic("a perk's line has four cells")
+    expect name == perk.name and date(used_on) == perk.used_on
+    if perk.used_on > leaving {
+      expect standing == "not used by then" and money(charge) == 0
+    } else if perk.earned_on is some(on) and on <= leaving {
+      expect standing == "earned" and money(charge) == 0
+    } else {
+      expect standing == "not earned" and money(charge) == perk.price
+    }
+  }
+
+  lines[1..].sum(line => money(line[3]))
+}
+
+// Checks that the totals lead from the lines' charges to the quote's refund.
+fn read_totals(printed: Str, stays: Money, perks: Money, prepaid: Money, quote: Quote) {
+  var lines = rows(printed), waived: Money = 0
+  expect lines.all(line => line.size == 2)
+  if quote.cap is some(cap) {
+    waiver = lines.remove(2)
+    waived = -signed_money(waiver[1])
+    expect waived > 0
+    expect waiver[0] == match cap {
+      :annual_price => "Waived, as above the annual price"
+      :later_date(later) => "Waived, to match leaving on {later}"
+    }
+  }
+
+  retained = stays + perks - waived
+  expect lines.map(line => line[0]) == ["Stays", "Perks", "Retained", "Prepaid", "Refund"]
+  expect lines.map(line => money(line[1])) == [stays, perks, retained, prepaid, prepaid - retained]
+  expect prepaid - retained == quote.refund
+}
+
+fn expect_to_add_up(marina: Marina, schedule: Schedule, leaving: Date) {
+  quote = schedule.quote(leaving) catch refusal {
+    expect schedule.statement(leaving) fails reason and reason == refusal
+    return
+  }
+
+  held = time.days_between(marina.day(0), leaving)
+  nights = if held == 1 { "night" } else { "nights" }
+  statement = schedule.statement(leaving)
+  agreed = marina.contract()
+  var sections = statement.split_text("\n\n").list()
+  expect sections.remove(0)
+    == "Contract from {agreed.starts}, leaving on {leaving} after {held} {nights}"
+  stays: Money = if held == 0 { 0 } else { read_stays(sections.remove(0), marina, quote) }
+  perks: Money = if agreed.perks.is_empty() {
+    0
+  } else {
+    read_perks(sections.remove(0), agreed.perks, leaving)
+  }
+
+  [totals] = sections else panic("only the totals are left")
+  read_totals(totals, stays, perks, agreed.annual_price, quote)
+}
+
+test "a statement lists each held night once, and adds up" (marina: Marina, whens: [When; 4]) {
+  schedule = marina.schedule()
+  for when in whens { expect_to_add_up(marina, schedule, marina.date(when)) }
+
+  // A perk's line changes on the days that it's used and earned, and a waiver comes just before.
+  for perk in schedule.contract.perks {
+    for day in [perk.used_on, perk.earned_on else perk.used_on] {
+      expect_to_add_up(marina, schedule, day)
+      expect_to_add_up(marina, schedule, day.plus_days(-1) else panic("it's in the calendar"))
+    }
+  }
 }
