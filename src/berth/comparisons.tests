@@ -1,3 +1,5 @@
+import ./marinas { Marina, When, month_length }
+import ./printed { money, rows, signed_money }
 import ./samples { contract, date, lift, season, tariff }
 
 // A contract for 2026, with nights at 10 until the end of June.
@@ -52,4 +54,60 @@ test "the refund hasn't run out while a perk can still be earned" {
   perks: List<Perk> = [lift(5000, "2026-01-01", "2026-02-01")]
   schedule = Schedule(Contract { ..contract("2026-01-01", 1000), perks }, [tariff(:nightly, 10)])
   expect schedule.refund_runs_out() == date("2026-04-11")
+}
+
+fn expect_own_refunds(schedule: Schedule, leaving: Date, others: [Date]) {
+  actual = schedule.quote(leaving) catch refusal {
+    expect schedule.comparison(leaving, others) fails reason and reason == refusal
+    return
+  }
+
+  lines = rows(schedule.comparison(leaving, others))
+  expect lines[0] == ["Leaving on", "Refund", "Difference"]
+  expect lines[1..].map(line => date(line[0])) == Set.of(others + [leaving]).keys().sorted()
+  for line in lines[1..] {
+    quote = schedule.quote(date(line[0])) catch refusal {
+      expect line[1..] == ["{refusal}"]
+      continue
+    }
+
+    expect line.size == 3 and money(line[1]) == quote.refund
+    if quote.leaving == leaving {
+      expect line[2] == "the date given"
+    } else {
+      expect signed_money(line[2]) == quote.refund - actual.refund
+    }
+  }
+}
+
+test "each printed refund and difference is its own date's" (
+  marina: Marina,
+  when: When,
+  others: List<When>,
+) {
+  schedule = marina.schedule()
+  leaving = marina.night(when)
+  expect_own_refunds(schedule, leaving, others.map(other => marina.date(other)))
+  expect_own_refunds(schedule, leaving, schedule.leaving_dates())
+}
+
+// Returns the same day of the month before or after, or that month's last day.
+fn a_month_from(start: Date, step: Int) -> Date {
+  months = start.year * 12 + start.month - 1 + step
+  (year, month) = (months / 12, months % 12 + 1)
+  Date.of(year, month, min(start.day, month_length(year, month))) else panic("that's a date")
+}
+
+test "the dates around are a day, a week and a month either side" (marina: Marina, when: When) {
+  schedule = marina.schedule()
+  leaving = marina.night(when)
+  runs_out = schedule.refund_runs_out()
+  expected = schedule.leaving_dates().filter(night => {
+    time.days_between(leaving, night).abs() is 1 | 7
+      or night == a_month_from(leaving, -1)
+      or night == a_month_from(leaving, 1)
+      or night == runs_out
+  })
+
+  expect Set.of(schedule.dates_around(leaving)) == Set.of(expected)
 }
