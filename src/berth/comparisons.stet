@@ -4,6 +4,7 @@ part of berth
 
 // Returns every date on which the owner could leave early, in order.
 pub fn Schedule.leaving_dates(self) -> List<Date> {
+  claim never panics
   claim result.size == time.days_between(@contract.starts, @contract.ends())
   claim every index, date in result { time.days_between(@contract.starts, date) == index }
 
@@ -12,6 +13,7 @@ pub fn Schedule.leaving_dates(self) -> List<Date> {
 
 // Returns the first leaving date on which nothing is refunded, if any that can be priced is.
 pub fn Schedule.refund_runs_out(self) -> Date? {
+  claim never panics
   claim if result is some(date) { @quote(date) returns quote and quote.refund == 0 }
   claim every date: Date {
     if @quote(date) returns quote {
@@ -34,6 +36,8 @@ pub fn Schedule.refund_runs_out(self) -> Date? {
 // Returns the dates that an owner is likely to ask about: a day, a week and a month either side of
 // `leaving`, as far as the contract goes, and the date on which the refund runs out.
 pub fn Schedule.dates_around(self, leaving: Date) -> List<Date> {
+  claim never panics
+
   candidates = [
     leaving.plus_months(-1),
     leaving.plus_days(-7),
@@ -110,6 +114,8 @@ fn in_order(dates: [Date]) -> List<Date> {
 // Returns a table of the refunds on `leaving` and on the other dates, in date order. Only `leaving`
 // has to have a quote. For another date that has none, the table says why.
 pub fn Schedule.comparison(self, leaving: Date, others: [Date]) -> Text fails Refusal {
+  claim never panics
+
   var rows: List<List<Text>> = [["Leaving on", "Refund", "Difference"]]
   for line in @compare(leaving, others) {
     date = "{line.date}"

@@ -60,6 +60,8 @@ Refusal is Shown {
 
 pub fn Schedule.new(take contract: Contract, take tariffs: List<Tariff>) -> Schedule
     fails ContractError {
+  claim never panics
+
   // A contract is refused exactly when it has a mistake, whatever the tariffs are.
   claim succeeds == is_well_formed(old contract)
   claim if fails error { has_mistake(old contract, error) }
@@ -80,6 +82,8 @@ pub fn Schedule.new(take contract: Contract, take tariffs: List<Tariff>) -> Sche
 
 pub fn Schedule.quote(self, leaving: Date) -> Quote fails Refusal {
   spec held = time.days_between(@contract.starts, leaving)
+
+  claim never panics
 
   // A date is refused only if it's outside the year, or a night that was held has no tariff.
   claim succeeds

@@ -4,6 +4,8 @@ part of berth
 
 // Returns the stays and the perks that are charged for, and how they lead to the refund.
 pub fn Schedule.statement(self, leaving: Date) -> Text fails Refusal {
+  claim never panics
+
   quote = @quote(leaving)
   held = quote.nights_held.with_noun("night", "nights")
   var sections: List<Text> = [
