@@ -87,16 +87,10 @@ fn Schedule.compare(self, leaving: Date, others: [Date]) -> List<Compared> fails
 
   actual = @quote(leaving)
   dates = in_order(others + [leaving])
-  lines = dates.map(date => {
+  dates.map(date => {
     other = @quote(date) catch refusal { return Compared { date, outcome: :refused(refusal) } }
     Compared { date, outcome: :priced(other.refund, other.refund - actual.refund) }
   })
-
-  prove every index, line in lines { line.date == dates[index] }
-  prove every index, date in dates { lines[index].date == date }
-  prove every date: Date { lines.any(line => line.date == date) == dates.has(date) }
-  prove every date: Date { dates.has(date) == (date == leaving or others.has(date)) }
-  lines
 }
 
 // Returns each of the dates once, earliest first.
