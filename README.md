@@ -25,7 +25,7 @@ It lists the stays and the perks, and ends with:
     2026-09-14    890.00     -490.00
     2026-12-11      0.00   -1,380.00
 
-Those dates are a day, a week and a month either side, and the day that the refund runs out. To choose your own, add `--compare DATE` for each, or `--all-dates`. The command exits with 1 if the leaving date can't be priced, 2 for a mistake in the options or the files, and 3 if its output was lost.
+Those dates are a day, a week and a month either side, and the day that the refund runs out. To choose your own, add `--compare DATE` for each, or `--all-dates`. The command exits with 1 if the leaving date can't be priced, 2 for a mistake in the options or the files, and 3 if its output was lost, or the usual 141 if it was piped to a program that stopped reading.
 
 ### The files
 Both are JSON, as in examples/. Dates are written as 2026-08-14. Prices and lengths in meters have at most two decimal places. An unknown field is refused.
@@ -53,16 +53,31 @@ It's the package in src/berth, which only computes on what it's given. To use it
 
 ## What's proved
 For every contract, list of tariffs and leaving date, these hold of the quote:
-- Each night that was held is paid for by exactly one stay, and no stay is used for any other night.
-- Each stay is at its tariff's price and within its term. On each of its nights, the tariff is in season, and is for the boat and the berth that the latest change gave.
-- No permitted stays cover those nights for less, even if they overlap or run past the leaving date.
+- Each night that was held is paid for by exactly one stay, and no stay is used for any other night. The stays are in date order, and each begins as the one before it ends.
+- Each stay is at its tariff's price, and lasts no longer than its term: one night, seven nights, a calendar month or its season. On each of its nights, the tariff is in season, and is for the boat and the berth that the latest change gave.
+- No permitted stays within the contract's year cover those nights for less, even if they overlap or run past the leaving date.
 - The perk charges are the prices of just the perks that had been used and not earned.
 - The marina retains the lowest of the annual price, the stays and perks for this date, and the stays and perks for any later date that can be priced. That's at least the cost of the stays, unless they cost more than the annual price.
 - The total retained is never negative or above the annual price, and the refund is exactly the rest.
-- Leaving later never produces a larger refund.
-- A date is refused only if it's outside the contract's year, or a night that was held has no tariff. A contract is accepted if it meets the conditions in NOTES.md.
+- Of two dates that can be priced, the later never has a larger refund.
+- A waiver names the annual price if that's what is retained. Otherwise it names the first later date whose stays and perks come to what is retained. That date's own quote has the same refund, less to pay for perks, and nothing waived.
+- A date is refused exactly when it's outside the contract's year, or a night that was held has no tariff. The refusal says which, and names the first such night.
+
+These hold of the library's other calls:
+- `Schedule(contract, tariffs)` accepts a contract exactly when its changes and the uses of its perks are dated within its year, no two changes share a date, and the perks owed on any one date are within the limit on a price. An error names a mistake that the contract really has.
+- Among the dates that can be priced, nothing is refunded on the date from `refund_runs_out` or after it, and something is on each date before it. If it returns no date, something is refunded on all of them.
+- `leaving_dates` returns each date of the contract's year once, in order.
+- The lines that are worked out for a statement's stays have each held night once, in order, under the tariff that pays for it. Each charges that tariff's price once for each of its stays, and together they come to the cost of the stays.
+- The lines that are worked out for a comparison have the leaving date and each date that was asked for once, in order, and no others. Each has that date's refund and its difference from the leaving date's, or else that date's refusal.
+- None of the calls in the table above panics, short of running out of memory.
+
+The proofs begin with a `Contract` and `Tariff`s that have already been read, and stop before anything is turned into text. They take the calendar from Stet's `time` module.
+
+## What's checked at run time
+As each record is read or built: that prices are from 0 to the limit, that a boat's length is above 0, that a season's dates and a tariff's lengths are in order, and that a contract starts before the year 9999.
 
 ## What's only tested
-- The table of terms that the proofs rely on, such as that a week is seven nights. Refunds are compared with a separate, slow model on generated marinas.
-- Reading the files, refusing a contract that has a mistake, the reason given for a refusal or a waiver, and all of the printed text, including its figures.
-- Which dates are compared, and which mix is shown when several cost the same.
+- All of the printed text, including its figures and each perk's line. Statements and comparisons for generated marinas are read back, to check that they list each held night once, add up to their totals, and show each date's own refund and difference. The layout and the wording of errors are only checked on fixed examples.
+- That the claims mean what NOTES.md says. A separate, slow model checks the charges, refund, waiver and refusal for every date of a generated marina's year, and the date on which the refund runs out. Those years include plain and leap Februaries, and seasons and perks that reach outside the contract.
+- Which dates `dates_around` picks, on generated marinas.
+- On fixed examples: which mix is shown when several cost the same, reading the options and the files, and the exit codes 1, 2 and 3.
