@@ -62,3 +62,9 @@ test "a waiver names the annual price if a later date is no lower" {
   quote = with_perks([lift(5000, "2026-01-01", "2026-04-11")]).quote(date("2026-01-02"))
   expect quote.retained == 1000 and quote.cap == :annual_price
 }
+
+test "a perk that's dated after leaving doesn't take away a waiver" {
+  perks: List<Perk> = [lift(150, "2026-01-02", "2026-01-31"), lift(200, "2026-01-31")]
+  quote = with_perks(perks).quote(date("2026-01-30"))
+  expect quote.retained == 300 and quote.cap == :later_date(date("2026-01-31"))
+}
