@@ -147,3 +147,37 @@ fn refund_or_none(contract: Contract, tariffs: [Tariff], leaving: Date) -> Money
   quote = schedule.quote(leaving) catch :no_tariff(_) { return none }
   quote.refund
 }
+
+// An owner gets the quote that they'd have had on the day, whatever is listed afterward. Drawn
+// perks seldom overlap, so this adds one that's still waiting to be earned when the next is used.
+test "a perk changes no quote for a date before it was used" (
+  marina: Marina,
+  whens: [When; 3],
+  prices: (marinas.Amount, marinas.Amount),
+  next_earned: When?,
+) {
+  nights = whens.map(when => marina.night(when)).sorted()
+  var contract = marina.contract()
+  contract.perks.push(Perk {
+    name: "waiting",
+    price: marina.money(prices.0),
+    used_on: nights[0],
+    earned_on: nights[2],
+  })
+
+  so_far = Schedule(contract, marina.all_tariffs())
+
+  contract.perks.push(Perk {
+    name: "next",
+    price: marina.money(prices.1),
+    used_on: nights[1],
+    earned_on: next_earned.map(when => marina.date(when)),
+  })
+
+  with_next = Schedule(contract, marina.all_tariffs())
+
+  for leaving in so_far.leaving_dates().filter(date => date < nights[1]) {
+    on_the_day = so_far.quote(leaving) catch :no_tariff(_) { break }
+    expect with_next.quote(leaving) == on_the_day
+  }
+}

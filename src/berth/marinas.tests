@@ -81,7 +81,7 @@ pub fn Marina.date(self, when: When) -> Date { @day(@offset(when)) }
 // Returns the contract's night that's nearest to that date.
 pub fn Marina.night(self, when: When) -> Date { @day(@offset(when).clamp(0, @night_count() - 1)) }
 
-fn Marina.money(self, amount: Int) -> Money { Money.units(amount * @unit.cents) }
+pub fn Marina.money(self, amount: Int) -> Money { Money.units(amount * @unit.cents) }
 
 fn Marina.tariff(self, name: Str, plan: TariffPlan) -> Tariff {
   one_night = @date(plan.season.0 else :anytime(-400))
