@@ -23,7 +23,7 @@ SPEC.md is silent on these. Each says what the program does until the owner deci
 - A seasonal stay is one unbroken run of nights in its season. A season has years in its dates, so it doesn't repeat.
 - A stay runs on through a change of boat or berth if its tariff is for both.
 - Berth names are matched exactly, so "c2" isn't "C2".
-- A perk is charged if it was used on or before the leaving date. One that's dated later is shown as not used by then, and costs nothing.
+- A perk is charged if it was used on or before the leaving date. One that's dated later is shown as not used by then, and makes no difference to the refund. So a waiver matches leaving on a later date without any perk that's used meanwhile, and that date's own refund may be smaller.
 - A perk's `earned_on` may be any date. If it's after the contract's last night, no early leaver earns the perk.
 - Changes and the uses of perks have to be dated within the contract's year, and no two changes may share a date.
 - No price may be above 1,000,000,000,000.00, and nor may the perks that are owed on any one date, so that totals can't overflow.

@@ -57,10 +57,10 @@ For every contract, list of tariffs and leaving date, these hold of the quote:
 - Each stay is at its tariff's price, and lasts no longer than its term: one night, seven nights, a calendar month or its season. On each of its nights, the tariff is in season, and is for the boat and the berth that the latest change gave.
 - No permitted stays within the contract's year cover those nights for less, even if they overlap or run past the leaving date.
 - The perk charges are the prices of just the perks that had been used and not earned.
-- The marina retains the lowest of the annual price, the stays and perks for this date, and the stays and perks for any later date that can be priced. That's at least the cost of the stays, unless they cost more than the annual price.
+- The marina retains the lowest of the annual price, the stays and perks for this date, and the cost of staying on until any later date that can be priced. Staying on costs that date's stays, and those of the leaving date's perks that still wouldn't be earned. What's retained is at least the cost of the stays, unless they cost more than the annual price.
 - The total retained is never negative or above the annual price, and the refund is exactly the rest.
 - Of two dates that can be priced, the later never has a larger refund.
-- A waiver names the annual price if that's what is retained. Otherwise it names the first later date whose stays and perks come to what is retained. That date's own quote has the same refund, less to pay for perks, and nothing waived.
+- A waiver names the annual price if that's what is retained. Otherwise it names the first later date until which staying on would cost what is retained. Unless another perk is used by then, that date's own quote has the same refund, less to pay for perks, and nothing waived.
 - A date is refused exactly when it's outside the contract's year, or a night that was held has no tariff. The refusal says which, and names the first such night.
 
 These hold of the library's other calls:
@@ -79,5 +79,6 @@ As each record is read or built: that prices are from 0 to the limit, that a boa
 ## What's only tested
 - All of the printed text, including its figures and each perk's line. Statements and comparisons for generated marinas are read back, to check that they list each held night once, add up to their totals, and show each date's own refund and difference. The layout and the wording of errors are only checked on fixed examples.
 - That the claims mean what NOTES.md says. A separate, slow model checks the charges, refund, waiver and refusal for every date of a generated marina's year, and the date on which the refund runs out. Those years include plain and leap Februaries, and seasons and perks that reach outside the contract.
+- That listing one more perk changes no quote for a date before it was used, on generated marinas.
 - Which dates `dates_around` picks, on generated marinas.
 - On fixed examples: which mix is shown when several cost the same, reading the options and the files, and the exit codes 1, 2 and 3.

@@ -55,8 +55,7 @@ fn model_costs(marina: Marina, contract: Contract) -> List<Money> {
   costs.filter_map(cost => cost)
 }
 
-fn model_perks(contract: Contract, leaving: Date) -> Money {
-  used = contract.perks.filter(perk => perk.used_on <= leaving)
+fn model_perks(used: [Perk], leaving: Date) -> Money {
   earned = used.filter(perk => perk.earned_on is some(on) and on <= leaving)
   used.sum(perk => perk.price) - earned.sum(perk => perk.price)
 }
@@ -65,14 +64,21 @@ fn expect_to_match_the_model(marina: Marina) {
   contract = marina.contract()
   schedule = marina.schedule()
   costs = model_costs(marina, contract)
+  days = List.filled_by(costs.size, held => marina.day(held))
 
-  // Going backward, `lowest` is what has set the amount that's retained.
-  var retained: Money = contract.annual_price, lowest = Cap.annual_price, runs_out: Date? = none
+  var runs_out: Date? = none
   for held, stays in reverse costs {
-    leaving = marina.day(held)
-    perks = model_perks(contract, leaving)
-    if stays + perks <= retained and stays + perks < contract.annual_price {
-      (retained, lowest) = (stays + perks, :later_date(leaving))
+    leaving = days[held]
+    used = contract.perks.filter(perk => perk.used_on <= leaving)
+    perks = model_perks(used, leaving)
+
+    // Going backward, `lowest` is what has set the amount that's retained.
+    var retained: Money = contract.annual_price, lowest = Cap.annual_price
+    for later in reverse held..costs.size {
+      charges = costs[later] + model_perks(used, days[later])
+      if charges <= retained and charges < contract.annual_price {
+        (retained, lowest) = (charges, :later_date(days[later]))
+      }
     }
 
     if retained == contract.annual_price { runs_out = leaving }

@@ -27,7 +27,15 @@ pub fn Schedule.refund_runs_out(self) -> Date? {
       panic("each of the contract's nights is a leaving date")
     }
 
-    if quote.refund == 0 { return night.date }
+    if quote.refund == 0 {
+      prove every date: Date {
+        if night.date <= date and @quote(date) returns later { later.refund == 0 }
+      } by {
+        if night.date <= date { later_never_refunds_more(self, night.date, date) }
+      }
+
+      return night.date
+    }
   }
 
   none

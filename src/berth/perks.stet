@@ -18,6 +18,11 @@ pub spec fn owed_for(perks: [Perk], leaving: Date) -> Money {
   perks.sum(perk => if is_owed(perk, leaving) { perk.price } else { 0 })
 }
 
+// Of the perks that are owed on `leaving`, these wouldn't be earned by staying until `later`.
+pub spec fn still_owed_for(perks: [Perk], leaving: Date, later: Date) -> Money {
+  perks.sum(perk => if is_owed(perk, leaving) and is_owed(perk, later) { perk.price } else { 0 })
+}
+
 pub fn Perk.standing(self, leaving: Date) -> Standing {
   claim (result is :owed) == is_owed(self, leaving)
 
@@ -37,6 +42,15 @@ fn perk_charges_on(leaving: Date, perks: [Perk]) -> Price fails ContractError {
   }
 
   total
+}
+
+fn perk_charges_left(leaving: Date, later: Date, perks: [Perk]) -> Price {
+  proved require owed_for(perks, leaving) <= max_price
+  claim result == still_owed_for(perks, leaving, later)
+
+  perks.sum(perk => {
+    if perk.standing(leaving) is :owed and perk.standing(later) is :owed { perk.price } else { 0 }
+  })
 }
 
 // Nothing is owed before the contract starts, and no more after it ends than on its last night. So

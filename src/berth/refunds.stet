@@ -38,7 +38,8 @@ pub data Quote {
   refund: Money,
 }
 
-// A `later_date` costs less than this one because a perk would have been earned by then.
+// Staying until a `later_date`, and using no more perks, would cost less than leaving on this one,
+// because a perk would have been earned by then.
 pub type Cap = annual_price | later_date(Date)
 
 // Why a leaving date has no quote. The cases hold the contract's start, its end, and the first
@@ -105,7 +106,7 @@ pub fn Schedule.quote(self, leaving: Date) -> Quote fails Refusal {
   // Only perks that were used and not earned are charged.
   claim if succeeds { result.perk_charges == owed_for(@contract.perks, leaving) }
 
-  // The marina keeps its charges, unless the annual price or a later date's charges are lower.
+  // The marina keeps its charges, unless the annual price or the charges for staying on are lower.
   claim if succeeds { result.mix.cost + result.perk_charges == @charges(held) }
   claim if succeeds { result.retained + result.waived == @charges(held) }
   claim if succeeds { (result.cap is none) == (result.waived == 0) }
@@ -149,7 +150,7 @@ pub spec fn Schedule.is_reason_to_refuse(self, leaving: Date, refusal: Refusal) 
 }
 
 // The annual price is only given as the reason if it's what is retained. A date is only given if
-// less is, and it's the first later date whose charges are that low.
+// less is, and it's the first later date until which staying on would cost that little.
 pub spec fn Schedule.is_reason_to_waive(self, held: Int, retained: Money, cap: Cap) -> Bool {
   match cap {
     :annual_price => retained == @contract.annual_price
@@ -157,21 +158,29 @@ pub spec fn Schedule.is_reason_to_waive(self, held: Int, retained: Money, cap: C
       later = time.days_between(@contract.starts, date)
       0 <= held < later < min(@mixes.size, @nights.size)
         and retained < @contract.annual_price
-        and retained == @charges(later)
-        and every sooner in held..later { retained < @charges(sooner) }
+        and retained == @charges_until(held, later)
+        and every sooner in held..later { retained < @charges_until(held, sooner) }
     }
   }
 }
 
 // The amount is the lowest of the annual price and the charges for leaving after `held` nights or
-// more.
+// staying on from there.
 pub spec fn Schedule.is_lowest_from(self, held: Int, amount: Money) -> Bool {
   priced = min(@mixes.size, @nights.size)
   0 <= held < priced
     and amount <= @contract.annual_price
-    and (every later in held..priced { amount <= @charges(later) })
+    and (every later in held..priced { amount <= @charges_until(held, later) })
     and (amount == @contract.annual_price
-      or any later in held..priced { amount == @charges(later) })
+      or any later in held..priced { amount == @charges_until(held, later) })
+}
+
+// What an owner who has held `held` nights would be charged for staying until they had held
+// `later`. It leaves out any perk that's used meanwhile, since an owner who leaves never has that.
+pub spec fn Schedule.charges_until(self, held: Int, later: Int) -> Money {
+  require 0 <= held <= later < min(@mixes.size, @nights.size)
+
+  @mixes[later].cost + still_owed_for(@contract.perks, @nights[held].date, @nights[later].date)
 }
 
 // A perk's charge vanishes on the day that it's earned, which could make a later refund larger. So
@@ -187,12 +196,17 @@ fn Schedule.capped_charges(self, held: Size) -> (Money, Cap?) {
     longer_costs_no_less(@mixes[held], held, @mixes[later], later, @tariffs, @nights)
   }
 
+  prove @charges(held) == @charges_until(held, held)
   var lowest = @charges(held), cap: Cap? = none
   if @contract.annual_price < lowest { (lowest, cap) = (@contract.annual_price, :annual_price) }
   for later in held + 1..min(@mixes.size, @nights.size) {
-    if @charges(later) < lowest {
-      (lowest, cap) = (@charges(later), :later_date(@nights[later].date))
-    }
+    invariant lowest <= @contract.annual_price
+    invariant every sooner in held..later { lowest <= @charges_until(held, sooner) }
+
+    date = @nights[later].date
+    staying_on = @mixes[later].cost + perk_charges_left(@nights[held].date, date, @contract.perks)
+    prove staying_on == @charges_until(held, later)
+    if staying_on < lowest { (lowest, cap) = (staying_on, :later_date(date)) }
   }
 
   (lowest, cap)
@@ -211,17 +225,39 @@ pub proof fn later_never_refunds_more(schedule: Schedule, earlier: Date, later: 
   claim if schedule.quote(earlier) returns first and schedule.quote(later) returns second {
     second.refund <= first.refund
   }
+
+  if schedule.quote(earlier) returns first and schedule.quote(later) returns second {
+    lowest_never_falls(
+      schedule, first.nights_held, first.retained, second.nights_held, second.retained,
+    )
+  }
+}
+
+// Whichever date they'd stay until, an owner who has held more nights has used no fewer perks.
+proof fn lowest_never_falls(schedule: Schedule, held: Int, first: Money, more: Int, second: Money) {
+  require held <= more
+  require schedule.is_lowest_from(held, first) and schedule.is_lowest_from(more, second)
+  claim first <= second
+
+  prove every later in more..min(schedule.mixes.size, schedule.nights.size) {
+    schedule.charges_until(held, later) <= schedule.charges_until(more, later)
+  } by {
+    prove schedule.nights[held].date <= schedule.nights[more].date <= schedule.nights[later].date
+  }
 }
 
 // An owner who is told that a charge was waived to match a later date could check that by asking
-// for that date's quote. It has the same refund with nothing waived, and a perk is earned by then.
+// for that date's quote. Unless another perk is used meanwhile, it has the same refund with nothing
+// waived, and a perk is earned by then.
 pub proof fn waiver_matches_its_date(schedule: Schedule, leaving: Date) {
   claim if schedule.quote(leaving) returns first and first.cap is some(:later_date(date)) {
     leaving < date
       and schedule.quote(date) returns second
-      and second.refund == first.refund
-      and second.waived == 0
-      and second.perk_charges < first.perk_charges
+      and if every perk in schedule.contract.perks { not (leaving < perk.used_on <= date) } {
+        second.refund == first.refund
+          and second.waived == 0
+          and second.perk_charges < first.perk_charges
+      }
   }
 
   if schedule.quote(leaving) returns first
@@ -231,5 +267,19 @@ pub proof fn waiver_matches_its_date(schedule: Schedule, leaving: Date) {
       first.mix, first.nights_held, second.mix, second.nights_held, schedule.tariffs,
       schedule.nights,
     )
+
+    if every perk in schedule.contract.perks { not (leaving < perk.used_on <= date) } {
+      prove every later in second.nights_held..min(schedule.mixes.size, schedule.nights.size) {
+        schedule.charges_until(first.nights_held, later)
+          == schedule.charges_until(second.nights_held, later)
+      } by {
+        prove schedule.nights[first.nights_held].date == leaving
+          and schedule.nights[second.nights_held].date == date
+          and date <= schedule.nights[later].date
+      }
+
+      prove schedule.charges(second.nights_held)
+        == schedule.charges_until(second.nights_held, second.nights_held)
+    }
   }
 }
