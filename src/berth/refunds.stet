@@ -196,16 +196,13 @@ fn Schedule.capped_charges(self, held: Size) -> (Money, Cap?) {
     longer_costs_no_less(@mixes[held], held, @mixes[later], later, @tariffs, @nights)
   }
 
-  prove @charges(held) == @charges_until(held, held)
   var lowest = @charges(held), cap: Cap? = none
   if @contract.annual_price < lowest { (lowest, cap) = (@contract.annual_price, :annual_price) }
   for later in held + 1..min(@mixes.size, @nights.size) {
-    invariant lowest <= @contract.annual_price
     invariant every sooner in held..later { lowest <= @charges_until(held, sooner) }
 
     date = @nights[later].date
     staying_on = @mixes[later].cost + perk_charges_left(@nights[held].date, date, @contract.perks)
-    prove staying_on == @charges_until(held, later)
     if staying_on < lowest { (lowest, cap) = (staying_on, :later_date(date)) }
   }
 
@@ -241,8 +238,6 @@ proof fn lowest_never_falls(schedule: Schedule, held: Int, first: Money, more: I
 
   prove every later in more..min(schedule.mixes.size, schedule.nights.size) {
     schedule.charges_until(held, later) <= schedule.charges_until(more, later)
-  } by {
-    prove schedule.nights[held].date <= schedule.nights[more].date <= schedule.nights[later].date
   }
 }
 
@@ -273,13 +268,11 @@ pub proof fn waiver_matches_its_date(schedule: Schedule, leaving: Date) {
         schedule.charges_until(first.nights_held, later)
           == schedule.charges_until(second.nights_held, later)
       } by {
+        // Without this step, the search takes far longer.
         prove schedule.nights[first.nights_held].date == leaving
           and schedule.nights[second.nights_held].date == date
           and date <= schedule.nights[later].date
       }
-
-      prove schedule.charges(second.nights_held)
-        == schedule.charges_until(second.nights_held, second.nights_held)
     }
   }
 }
