@@ -48,7 +48,7 @@ It's the package in src/berth, which only computes on what it's given. To use it
 | `schedule.quote(leaving)` | Returns the stays, the perk charges and the refund, or fails with a `Refusal` |
 | `schedule.statement(leaving)` | Writes that quote out as text |
 | `schedule.comparison(leaving, dates)` | Writes a table of the refunds for other dates |
-| `schedule.dates_around(leaving)`, `schedule.leaving_dates()` | Return dates to compare with |
+| `schedule.dates_around(leaving)`, `schedule.leaving_dates()` | Return dates to compare with. Those from `dates_around` aren't sorted, and may repeat or include `leaving` |
 | `schedule.refund_runs_out()` | Returns the first date on which nothing is refunded |
 
 ## What's proved
@@ -59,7 +59,7 @@ For every contract, list of tariffs and leaving date, these hold of the quote:
 - The perk charges are the prices of just the perks that had been used and not earned.
 - The marina retains the lowest of the annual price, the stays and perks for this date, and the cost of staying on until any later date that can be priced. Staying on costs that date's stays, and those of the leaving date's perks that still wouldn't be earned. What's retained is at least the cost of the stays, unless they cost more than the annual price.
 - The total retained is never negative or above the annual price, and the refund is exactly the rest.
-- Of two dates that can be priced, the later never has a larger refund.
+- Of two dates that can be priced, the later never has a larger refund. That's for the same contract and tariffs, and listing another change or tariff can alter a waiver (NOTES.md, question 5).
 - A waiver names the annual price if that's what is retained. Otherwise it names the first later date until which staying on would cost what is retained. Unless another perk is used by then, that date's own quote has the same refund, less to pay for perks, and nothing waived.
 - A date is refused exactly when it's outside the contract's year, or a night that was held has no tariff. The refusal says which, and names the first such night.
 
@@ -74,7 +74,7 @@ These hold of the library's other calls:
 The proofs begin with a `Contract` and `Tariff`s that have already been read, and stop before anything is turned into text. They take the calendar from Stet's `time` module.
 
 ## What's checked at run time
-As each record is read or built: that prices are from 0 to the limit, that a boat's length is above 0, that a season's dates and a tariff's lengths are in order, and that a contract starts before the year 9999.
+As each record is read or built: that prices are from 0 to the limit, that a boat's length is above 0, that a season's dates and a tariff's lengths are in order, and that a contract starts before the year 9999. Reading a record that breaks one of these fails, but building one in code panics, so check your own users' input first.
 
 ## What's only tested
 - All of the printed text, including its figures and each perk's line. Statements and comparisons for generated marinas are read back, to check that they list each held night once, add up to their totals, and show each date's own refund and difference. The layout and the wording of errors are only checked on fixed examples.
