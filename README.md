@@ -37,7 +37,12 @@ Both are JSON, as in examples/. Dates are written as 2026-08-14. Prices and leng
 | A perk | `name`, `price`, `used_on` | `earned_on`, the first leaving date on which it's free. Without it, any early leaver pays |
 | A tariff | `name`, `price`, `term` (`nightly`, `weekly`, `monthly` or `seasonal`), `season` (`first_night` and `last_night`) | `min_length` and `max_length`, both inclusive, and `berths`, if it's only for some |
 
-[NOTES.md](NOTES.md) has the finer rules, and the questions that the spec left open.
+These slips aren't refused, and each can change the refund:
+- A misspelled berth goes unnoticed, and loses the tariffs that list the real one.
+- An empty list of `berths` means all of them.
+- A lift that's taken on the way out must be dated no later than the leaving date to be charged.
+
+[NOTES.md](NOTES.md) has the finer rules.
 
 ## The library
 It's the package in src/berth, which only computes on what it's given. To use it in another project, run `stet add PATH/src/berth marina/berth` there, and write `import marina/berth`. [demo/main.stet](demo/main.stet) is a short program to start from.
@@ -59,7 +64,7 @@ For every contract, list of tariffs and leaving date, these hold of the quote:
 - The perk charges are the prices of just the perks that had been used and not earned.
 - The marina retains the lowest of the annual price, the stays and perks for this date, and the cost of staying on until any later date that can be priced. Staying on costs that date's stays, and those of the leaving date's perks that still wouldn't be earned. What's retained is at least the cost of the stays, unless they cost more than the annual price.
 - The total retained is never negative or above the annual price, and the refund is exactly the rest.
-- Of two dates that can be priced, the later never has a larger refund. That's for the same contract and tariffs, and listing another change or tariff can alter a waiver (NOTES.md, question 5).
+- Of two dates that can be priced, the later never has a larger refund. That's for the same contract and tariffs, and listing another change or tariff can alter a waiver.
 - A waiver names the annual price if that's what is retained. Otherwise it names the first later date until which staying on would cost what is retained. Unless another perk is used by then, that date's own quote has the same refund, less to pay for perks, and nothing waived.
 - A date is refused exactly when it's outside the contract's year, or a night that was held has no tariff. The refusal says which, and names the first such night.
 
