@@ -12,6 +12,30 @@ fn with_examples(scene: fn()) {
 
 fn leave(options: Str) -> CommandResult { run_command("contract tariffs --leaving {options}") }
 
+// Runs the command on these files in place of the examples.
+fn leave_with(contract: Str, tariffs: [Text], options: Str) -> CommandResult {
+  write_file("contract", contract)
+  write_file("tariffs", "[{tariffs.join(", ")}]")
+  leave(options)
+}
+
+// `more` holds any further fields, each after a comma.
+fn contract_text(starts: Str, annual_price: Int, berth: Str = "A7", more: Str = "") -> Text {
+  """
+    \{"starts": "{starts}", "annual_price": {annual_price},
+    "berth": "{berth}", "boat_length": 9.5{more}}
+    """
+}
+
+fn tariff_text(name: Str, term: Str, price: Int, season: (Str, Str), more: Str = "") -> Text {
+  """
+    \{"name": "{name}", "term": "{term}", "price": {price},
+    "season": \{"first_night": "{season.0}", "last_night": "{season.1}"}{more}}
+    """
+}
+
+const month_tariff: Text = tariff_text("Month", "monthly", 400, ("2026-01-01", "2029-12-31"))
+
 fn refused(exit_code: u8, message: Str) -> CommandResult {
   CommandResult { exit_code, stderr: "berth-refund: {message}\n" }
 }
@@ -71,6 +95,62 @@ test "--all-dates compares the whole year" with scenarios {
     expect rows.lines().size == 365
     expect rows.starts_with("2026-04-01  4,800.00") and rows.contains("\n2027-03-31      0.00")
     expect leave("2026-08-14 --all-dates --compare 2026-10-01").exit_code == 2
+  })
+}
+
+test "two months from the last day of October are charged as two" with scenarios {
+  with_examples(() => {
+    others = "--compare 2026-11-30 --compare 2026-12-01 --compare 2027-01-01 --compare 2027-03-31"
+    expected = """
+      Contract from 2026-10-31, leaving on 2026-12-31 after 61 nights
+
+      Tariff  First night  Last night  Nights       Price  Charge
+      Month   2026-10-31   2026-12-30      61  2 x 400.00  800.00
+
+      Stays       800.00
+      Perks         0.00
+      Retained    800.00
+      Prepaid   4,000.00
+      Refund    3,200.00
+
+      Leaving on    Refund  Difference
+      2026-11-30  3,600.00     +400.00
+      2026-12-01  3,200.00        0.00
+      2026-12-31  3,200.00              the date given
+      2027-01-01  2,800.00     -400.00
+      2027-03-31  2,000.00   -1,200.00
+
+      """
+    expect leave_with(contract_text("2026-10-31", 4000), [month_tariff], "2026-12-31 {others}")
+      == CommandResult { stdout: expected }
+  })
+}
+
+test "a month from 28 February runs to 31 March, except in a leap year" with scenarios {
+  (starts, last_night, nights, ends, day_after) = each(
+    ("2027-02-28", "2027-03-30", 31, "2027-03-31", "2027-04-01"),
+    ("2028-02-28", "2028-03-27", 29, "2028-03-28", "2028-03-29"),
+  )
+  with_examples(() => {
+    expected = """
+      Contract from {starts}, leaving on {ends} after {nights} nights
+
+      Tariff  First night  Last night  Nights       Price  Charge
+      Month   {starts}   {last_night}      {nights}  1 x 400.00  400.00
+
+      Stays       400.00
+      Perks         0.00
+      Retained    400.00
+      Prepaid   4,000.00
+      Refund    3,600.00
+
+      Leaving on    Refund  Difference
+      {ends}  3,600.00              the date given
+      {day_after}  3,200.00     -400.00
+
+      """
+    expect leave_with(contract_text(starts, 4000), [month_tariff], "{ends} --compare {day_after}")
+      == CommandResult { stdout: expected }
   })
 }
 
