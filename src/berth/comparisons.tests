@@ -1,4 +1,4 @@
-import ./marinas { Marina, When, month_length }
+import ./marinas { Marina, When, months_from }
 import ./printed { money, rows, signed_money }
 import ./samples { contract, date, lift, season, tariff }
 
@@ -91,21 +91,14 @@ test "each printed refund and difference is its own date's" (
   expect_own_refunds(schedule, leaving, schedule.leaving_dates())
 }
 
-// Returns the same day of the month before or after, or that month's last day.
-fn a_month_from(start: Date, step: Int) -> Date {
-  months = start.year * 12 + start.month - 1 + step
-  (year, month) = (months / 12, months % 12 + 1)
-  Date.of(year, month, min(start.day, month_length(year, month))) else panic("that's a date")
-}
-
 test "the dates around are a day, a week and a month either side" (marina: Marina, when: When) {
   schedule = marina.schedule()
   leaving = marina.night(when)
   runs_out = schedule.refund_runs_out()
   expected = schedule.leaving_dates().filter(night => {
     time.days_between(leaving, night).abs() is 1 | 7
-      or night == a_month_from(leaving, -1)
-      or night == a_month_from(leaving, 1)
+      or night == months_from(leaving, -1)
+      or night == months_from(leaving, 1)
       or night == runs_out
   })
 

@@ -57,6 +57,12 @@ fn date_or_month_end(year: Int, month: Int, day: Int) -> Date {
   Date.of(year, month, min(day, month_length(year, month))) else panic("that month has the day")
 }
 
+// Returns the same day that many months on or back, or that month's last day if it has no such day.
+pub fn months_from(start: Date, count: Int) -> Date {
+  months = start.year * 12 + start.month - 1 + count
+  date_or_month_end(months / 12, months % 12 + 1, start.day)
+}
+
 // Returns the date that's this many days into the contract.
 pub fn Marina.day(self, offset: Int) -> Date {
   (year, month, day) = @starts

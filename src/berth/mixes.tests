@@ -1,4 +1,5 @@
-import ./samples { change, contract, season, tariff }
+import ./marinas { months_from }
+import ./samples { change, contract, date, season, tariff }
 
 // Describes the cheapest mix for a contract's first nights, as in "weekly 0..7, nightly 7..8".
 fn mix_for(count: Size, tariffs: [Tariff], held: Contract = contract("2026-01-01")) -> Text {
@@ -31,6 +32,16 @@ test "a month starts wherever it covers the most" {
 
   // A month from 28 February has 28 nights, but one from 1 March has 31.
   expect mix_for(32, short_stays, contract("2026-02-28")) == "nightly 0..1, monthly 1..32"
+}
+
+test "any number of calendar months takes just that many monthly payments" {
+  // These starts lead into a leap February and a plain one.
+  for starts in date("2027-03-01").through(date("2029-02-28")) {
+    mixes = cheapest_mixes([tariff(:monthly, 400)], contract("{starts}").nights())
+    for count in 1..=12 {
+      expect mixes[time.days_between(starts, months_from(starts, count))].stays.size == count
+    }
+  }
 }
 
 test "a stay doesn't run past the end of its season" {

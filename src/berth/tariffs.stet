@@ -69,3 +69,15 @@ fn fits_in_a_month(first_night: Date, last_night: Date) -> Bool {
   month_later = first_night.plus_months(1) else return true
   last_night < month_later
 }
+
+// Months in a row never fall behind the calendar. If each of these dates is the first night, or a
+// later one, that a month from the date before doesn't pay for, then the last is at least that many
+// months after the first.
+pub proof fn months_in_a_row_keep_up(dates: [Date]) {
+  require dates.size > 0
+  require every next in 1..dates.size { not is_within_term(:monthly, dates[next - 1], dates[next]) }
+  claim if dates[0].plus_months(dates.size - 1) is some(due) { dates[dates.size - 1] >= due }
+  decreases dates.size
+
+  if dates.size > 1 { months_in_a_row_keep_up(dates[..dates.size - 1]) }
+}
