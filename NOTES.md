@@ -10,13 +10,14 @@ None.
 4. The marina never keeps more than the annual price, and what it keeps and what it refunds add up to that price, to the cent.
 5. Leaving later never gets me a larger refund, under one contract and one list of tariffs.
 6. I'm only charged for perks that I used and hadn't earned.
+7. From any date, a number of monthly payments in a row reaches at least the same day that many months on, or that month's last day if it has no such day.
 
 ## Other rules
 - The night of the leaving date isn't held, so leaving on the first day costs no nights.
 - A contract ends on the same date of the next year, or on 28 February if it began on the 29th. Leaving on or after that date isn't early, and is refused.
 - If no tariff is permitted for a night that was held, the refund is refused, and the first such night is named.
 - A week or a month may be cut short. It's charged in full, and only the nights that it's used for have to be in its season and for its boat lengths and berths.
-- A month may start on any date, and ends on the morning of the same day of the next month, or of that month's last day if it has no such day.
+- A month may start on any date, and ends on the morning of the same day of the next month, or of that month's last day if it has no such day. A month whose first night is the last day of a calendar month ends on the morning of the next month's last day, so one from 30 November runs to 31 December.
 - A seasonal stay is one unbroken run of nights in its season. So one night in a berth that it isn't for can lose the seasonal price, or charge it twice.
 - A season has years in its dates, so it doesn't repeat.
 - A change of boat or berth only changes which tariffs are permitted, and not the annual price. Top-up payments aren't modeled.

@@ -60,6 +60,7 @@ It's the package in src/berth, which only computes on what it's given. To use it
 For every contract, list of tariffs and leaving date, these hold of the quote:
 - Each night that was held is paid for by exactly one stay, and no stay is used for any other night. The stays are in date order, and each begins as the one before it ends.
 - Each stay is at its tariff's price, and lasts no longer than its term: one night, seven nights, a calendar month or its season. On each of its nights, the tariff is in season, and is for the boat and the berth that the latest change gave.
+- From any date, a number of whole months in a row reaches at least the same day that many months on, or that month's last day if it has no such day.
 - No permitted stays within the contract's year cover those nights for less, even if they overlap or run past the leaving date.
 - The perk charges are the prices of just the perks that had been used and not earned.
 - The marina retains the lowest of the annual price, the stays and perks for this date, and the cost of staying on until any later date that can be priced. Staying on costs that date's stays, and those of the leaving date's perks that still wouldn't be earned. What's retained is at least the cost of the stays, unless they cost more than the annual price.

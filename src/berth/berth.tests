@@ -27,7 +27,8 @@ fn nights_bought(term: Term, first: Date) -> Int {
     :weekly => 7
     :monthly => {
       rest_of_month = month_length(first.year, first.month) - first.day
-      rest_of_month + min(first.day, month_length(first.year, first.month + 1))
+      next_month = month_length(first.year, first.month + 1)
+      if rest_of_month == 0 { next_month } else { rest_of_month + min(first.day, next_month) }
     }
     :seasonal => 1000
   }

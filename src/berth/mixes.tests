@@ -30,8 +30,8 @@ test "a month starts wherever it covers the most" {
   // A month from 30 January has 29 nights, but one from 1 February has only 28.
   expect mix_for(30, short_stays, contract("2026-01-30")) == "monthly 0..29, nightly 29..30"
 
-  // A month from 28 February has 28 nights, but one from 1 March has 31.
-  expect mix_for(32, short_stays, contract("2026-02-28")) == "nightly 0..1, monthly 1..32"
+  // A month from 27 February has 28 nights, but one from the 28th has 31.
+  expect mix_for(32, short_stays, contract("2026-02-27")) == "nightly 0..1, monthly 1..32"
 }
 
 test "any number of calendar months takes just that many monthly payments" {

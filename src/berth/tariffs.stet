@@ -55,11 +55,15 @@ pub spec fn is_within_term(term: Term, first_night: Date, last_night: Date) -> B
 }
 
 // A month ends on the morning of the same day of the next month, or of that month's last day if it
-// has no such day.
+// has no such day. One that begins on a month's last day ends on the next month's last day.
 pub spec fn is_within_a_month(first_night: Date, last_night: Date) -> Bool {
   months = (last_night.year - first_night.year) * 12 + last_night.month - first_night.month
   days_in_last_month = time.days_in_month(last_night.year, last_night.month)
-  months <= 0 or (months == 1 and last_night.day < min(first_night.day, days_in_last_month))
+  is_from_last_day = first_night.day == time.days_in_month(first_night.year, first_night.month)
+  months <= 0
+    or (months == 1
+      and last_night.day < days_in_last_month
+      and (is_from_last_day or last_night.day < first_night.day))
 }
 
 fn fits_in_a_month(first_night: Date, last_night: Date) -> Bool {
@@ -67,7 +71,12 @@ fn fits_in_a_month(first_night: Date, last_night: Date) -> Bool {
 
   // In the calendar's last month, no date is a month away.
   month_later = first_night.plus_months(1) else return true
+  if first_night == month_end(first_night) { return last_night < month_end(month_later) }
   last_night < month_later
+}
+
+fn month_end(date: Date) -> Date {
+  Date { ..date, day: time.days_in_month(date.year, date.month) }
 }
 
 // Months in a row never fall behind the calendar. If each of these dates is the first night, or a

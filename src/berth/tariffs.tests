@@ -31,6 +31,11 @@ test "a month follows the calendar" {
     ("2026-01-31", "2026-02-27", "2026-02-28"),
     ("2028-01-31", "2028-02-28", "2028-02-29"),
     ("2026-12-10", "2027-01-09", "2027-01-10"),
+    ("2026-11-30", "2026-12-30", "2026-12-31"),
+    ("2026-12-30", "2027-01-29", "2027-01-30"),
+    ("2027-02-28", "2027-03-30", "2027-03-31"),
+    ("2028-02-28", "2028-03-27", "2028-03-28"),
+    ("2028-02-29", "2028-03-30", "2028-03-31"),
   )
   expect fits_in_a_month(date(first), date(last))
   expect not fits_in_a_month(date(first), date(next))
