@@ -154,6 +154,88 @@ test "a month from 28 February runs to 31 March, except in a leap year" with sce
   })
 }
 
+const summer = ("2026-04-01", "2026-09-30")
+
+const summer_tariffs: List<Text> = [
+  tariff_text("Summer night", "nightly", 34, summer),
+  tariff_text("Summer season", "seasonal", 3650, summer),
+]
+
+fn lift_earned_in_october() -> Text {
+  lift = `{"name": "Lift ashore", "price": 260, "used_on": "2026-05-09", "earned_on": "2026-10-02"}`
+  contract_text("2026-04-01", 4800, more: ", \"perks\": [{lift}]")
+}
+
+test "a statement warns of a waiver that's lost for want of tariffs" with scenarios {
+  with_examples(() => {
+    expected = """
+      Contract from 2026-04-01, leaving on 2026-09-30 after 182 nights
+
+      Tariff         First night  Last night  Nights         Price    Charge
+      Summer season  2026-04-01   2026-09-29     182  1 x 3,650.00  3,650.00
+
+      Perk         Used on     Standing    Charge
+      Lift ashore  2026-05-09  not earned  260.00
+
+      Stays     3,650.00
+      Perks       260.00
+      Retained  3,910.00
+      Prepaid   4,800.00
+      Refund      890.00
+
+      Note: the refund could be larger if the nights from 2026-10-01 had tariffs.
+
+      Leaving on  Refund  Difference
+      2026-09-30  890.00              the date given
+      2026-10-01  890.00        0.00
+
+      """
+    expect leave_with(lift_earned_in_october(), summer_tariffs, "2026-09-30 --compare 2026-10-01")
+      == CommandResult { stdout: expected }
+  })
+}
+
+test "there's no warning if even free nights wouldn't raise the refund" with scenarios {
+  with_examples(() => {
+    expected = """
+      Contract from 2026-04-01, leaving on 2026-07-09 after 99 nights
+
+      Tariff        First night  Last night  Nights       Price    Charge
+      Summer night  2026-04-01   2026-07-08      99  99 x 34.00  3,366.00
+
+      Perk         Used on     Standing    Charge
+      Lift ashore  2026-05-09  not earned  260.00
+
+      Stays     3,366.00
+      Perks       260.00
+      Retained  3,626.00
+      Prepaid   4,800.00
+      Refund    1,174.00
+
+      Leaving on    Refund  Difference
+      2026-07-09  1,174.00              the date given
+      2026-07-10  1,140.00      -34.00
+
+      """
+    expect leave_with(lift_earned_in_october(), summer_tariffs, "2026-07-09 --compare 2026-07-10")
+      == CommandResult { stdout: expected }
+  })
+}
+
+test "the examples only need a warning without their winter tariffs" with scenarios {
+  with_examples(() => {
+    earned = `"2026-05-09", "earned_on": "2026-10-02"`
+    write_file("contract", contract_json.replace(`"2026-05-09"`, earned))
+    expect leave("2026-09-30").stdout.contains(" 1,128.00\n\nLeaving on")
+
+    // This moves the winter tariffs beyond the contract's year.
+    next_winter = tariffs_json.replace("2027-03-31", "2028-03-31")
+    write_file("tariffs", next_winter.replace("2026-10-01", "2027-10-01"))
+    note = "Note: the refund could be larger if the nights from 2026-10-01 had tariffs."
+    expect leave("2026-09-30").stdout.contains(" 890.00\n\n{note}\n\nLeaving on")
+  })
+}
+
 test "a date that has no refund exits with 1" with scenarios {
   with_examples(() => {
     expect leave("2026-03-31") == refused(1, "the contract doesn't start until 2026-04-01")
