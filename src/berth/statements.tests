@@ -1,4 +1,4 @@
-import ./marinas { Marina, When }
+import ./marinas { Amount, Marina, When }
 import ./printed { money, rows, signed_money }
 import ./samples { contract, date, lift, tariff }
 
@@ -166,5 +166,49 @@ test "a statement lists each held night once, and adds up" (marina: Marina, when
       expect_to_add_up(marina, schedule, day)
       expect_to_add_up(marina, schedule, day.plus_days(-1) else panic("it's in the calendar"))
     }
+  }
+}
+
+// Returns the date that a statement's note names, if it ends with one.
+fn noted_night(statement: Str) -> Date? {
+  (_, note) = statement.cut_text("\n\nNote: the refund could be larger if the nights from ")
+  note.map(rest => date(rest.strip_suffix(" had tariffs.\n") else panic("the note comes last")))
+}
+
+// Returns the tariffs with their seasons cut off before `night`.
+fn ending_before(night: Date, tariffs: [Tariff]) -> List<Tariff> {
+  eve = night.plus_days(-1) else panic("it's in the calendar")
+  tariffs.filter(listed => listed.season.first_night < night).map(listed => {
+    last_night = min(listed.season.last_night, eve)
+    Tariff { ..listed, season: Season { ..listed.season, last_night } }
+  })
+}
+
+// Drawn marinas seldom have a waiver to lose, so this ends their tariffs on a drawn night, and adds
+// a perk that's earned on that night or later.
+test "a statement has a note exactly when missing tariffs could raise its refund" (
+  marina: Marina,
+  whens: [When; 3],
+  price: Amount,
+) {
+  [used_on, cut, earned_on] = whens.map(when => marina.night(when)).sorted() else panic("it has 3")
+  var agreed = marina.contract()
+  agreed.perks.push(Perk { name: "waiting", price: marina.money(price), used_on, earned_on })
+  listed = ending_before(cut, marina.all_tariffs())
+  schedule = Schedule(agreed, listed)
+
+  // The last date that can be priced is that of the first night with no tariff.
+  priced = schedule.leaving_dates().filter(leaving => {
+    _ = schedule.quote(leaving) catch :no_tariff(_) { return false }
+    true
+  })
+
+  unpriced = priced[priced.size - 1]
+  from_then = Season { first_night: unpriced, last_night: agreed.ends() }
+  free = Schedule(agreed, listed + [Tariff { ..tariff(:nightly, 0), season: from_then }])
+  for leaving in priced {
+    could_be_larger = free.quote(leaving).refund > schedule.quote(leaving).refund
+    expect noted_night(schedule.statement(leaving))
+      == if could_be_larger { some(unpriced) } else { none }
   }
 }
