@@ -27,6 +27,10 @@ It lists the stays and the perks, and ends with:
 
 Those dates are a day, a week and a month either side, and the day that the refund runs out. To choose your own, add `--compare DATE` for each, or `--all-dates`. The command exits with 1 if the leaving date can't be priced, 2 for a mistake in the options or the files, and 3 if its output was lost, or the usual 141 if it was piped to a program that stopped reading.
 
+An owner who leaves shortly before earning a perk pays no more than they would for staying on to earn it, which takes tariffs for those later nights. If the lack of them could have lowered the refund, the totals are followed by:
+
+    Note: the refund could be larger if the nights from 2026-10-01 had tariffs.
+
 ### The files
 Both are JSON, as in examples/. Dates are written as 2026-08-14. Prices and lengths in meters have at most two decimal places. An unknown field is refused.
 
@@ -50,7 +54,7 @@ It's the package in src/berth, which only computes on what it's given. To use it
 | Call | What it does |
 |-|-|
 | `Schedule(contract, tariffs)` | Reprices the whole year once, or fails with a `ContractError` |
-| `schedule.quote(leaving)` | Returns the stays, the perk charges and the refund, or fails with a `Refusal` |
+| `schedule.quote(leaving)` | Returns the stays, the perk charges and the refund, or fails with a `Refusal`. Its `missing_tariffs_from` is the date in the statement's note, if there is one |
 | `schedule.statement(leaving)` | Writes that quote out as text |
 | `schedule.comparison(leaving, dates)` | Writes a table of the refunds for other dates |
 | `schedule.dates_around(leaving)`, `schedule.leaving_dates()` | Return dates to compare with. Those from `dates_around` aren't sorted, and may repeat or include `leaving` |

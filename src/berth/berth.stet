@@ -3,7 +3,8 @@
 
 pub module
 
-part comparisons, contracts, mixes, perks, refunds, runs, statements, tariffs, mix_proofs
+part comparisons, contracts, missing_tariffs, mixes, perks, refunds, runs, statements, tariffs
+part mix_proofs
 
 must only panic explicitly
 

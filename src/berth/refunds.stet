@@ -26,7 +26,8 @@ pub type Schedule {
 
 // The settlement for an owner who leaves on `leaving`, and so doesn't hold that night. The marina
 // retains the cost of the mix and the perk charges, less anything waived, for which `cap` is the
-// reason.
+// reason. `missing_tariffs_from` is the contract's first night that has no tariff, if the refund
+// would be larger were that night and all those after it free.
 pub data Quote {
   leaving: Date,
   nights_held: Size,
@@ -36,6 +37,7 @@ pub data Quote {
   cap: Cap?,
   retained: Money,
   refund: Money,
+  missing_tariffs_from: Date?,
 }
 
 // Staying until a `later_date`, and using no more perks, would cost less than leaving on this one,
@@ -118,6 +120,13 @@ pub fn Schedule.quote(self, leaving: Date) -> Quote fails Refusal {
     result.retained >= min(result.mix.cost, @contract.annual_price)
   }
 
+  // The owner is warned exactly when the nights that have no tariff could have made a difference.
+  claim if succeeds {
+    (result.missing_tariffs_from is not none) == @is_lower_if_free(held, result.retained)
+  }
+
+  claim if succeeds and result.missing_tariffs_from is some(date) { @is_first_unpriced(date) }
+
   proof paid_nights_have_tariffs(@mixes[@mixes.size - 1], @mixes.size - 1, @tariffs, @nights)
   if leaving < @contract.starts { fail :before_start(@contract.starts) }
   if leaving >= @contract.ends() { fail :not_early(@contract.ends()) }
@@ -128,7 +137,18 @@ pub fn Schedule.quote(self, leaving: Date) -> Quote fails Refusal {
   (retained, cap) = @capped_charges(nights_held)
   waived = @charges(nights_held) - retained
   refund = @contract.annual_price - retained
-  Quote { leaving, nights_held, mix, perk_charges, waived, cap, retained, refund }
+  missing_tariffs_from = @missing_tariffs_from(nights_held, retained)
+  Quote {
+    leaving,
+    nights_held,
+    mix,
+    perk_charges,
+    waived,
+    cap,
+    retained,
+    refund,
+    missing_tariffs_from,
+  }
 }
 
 // A refusal names the end of the contract that the date is beyond, or else the first night that was
@@ -141,10 +161,7 @@ pub spec fn Schedule.is_reason_to_refuse(self, leaving: Date, refusal: Refusal) 
       index = time.days_between(@contract.starts, night.date)
       night.date < leaving < @contract.ends()
         and @nights.get(index) == night
-        and (every tariff in @tariffs { not is_permitted_on(tariff, night) })
-        and every earlier in 0..index {
-          any tariff in @tariffs { is_permitted_on(tariff, @nights[earlier]) }
-        }
+        and @is_first_unpriced(night.date)
     }
   }
 }

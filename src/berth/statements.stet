@@ -14,6 +14,10 @@ pub fn Schedule.statement(self, leaving: Date) -> Text fails Refusal {
   if quote.nights_held > 0 { sections.push(@stay_table(quote.mix, quote.nights_held)) }
   if not @contract.perks.is_empty() { sections.push(perk_table(@contract.perks, leaving)) }
   sections.push(total_table(quote, @contract.annual_price))
+  if quote.missing_tariffs_from is some(date) {
+    sections.push("Note: the refund could be larger if the nights from {date} had tariffs.\n")
+  }
+
   sections.join("\n")
 }
 

@@ -152,6 +152,9 @@ fn expect_to_add_up(marina: Marina, schedule: Schedule, leaving: Date) {
     read_perks(sections.remove(0), agreed.perks, leaving)
   }
 
+  expect noted_night(statement) == quote.missing_tariffs_from
+  if quote.missing_tariffs_from is not none { _ = sections.pop() }
+
   [totals] = sections else panic("only the totals are left")
   read_totals(totals, stays, perks, agreed.annual_price, quote)
 }
