@@ -71,6 +71,7 @@ For every contract, list of tariffs and leaving date, these hold of the quote:
 - The total retained is never negative or above the annual price, and the refund is exactly the rest.
 - Of two dates that can be priced, the later never has a larger refund. That's for the same contract and tariffs, and listing another change or tariff can alter a waiver.
 - A waiver names the annual price if that's what is retained. Otherwise it names the first later date until which staying on would cost what is retained. Unless another perk is used by then, that date's own quote has the same refund, less to pay for perks, and nothing waived.
+- `missing_tariffs_from` is set exactly when staying on would cost less than what is retained, if the first night with no tariff and all those after it were free. It names that night. If it isn't set, no tariffs that start on or after that night could be added to raise the refund.
 - A date is refused exactly when it's outside the contract's year, or a night that was held has no tariff. The refusal says which, and names the first such night.
 
 These hold of the library's other calls:
@@ -89,6 +90,7 @@ As each record is read or built: that prices are from 0 to the limit, that a boa
 ## What's only tested
 - All of the printed text, including its figures and each perk's line. Statements and comparisons for generated marinas are read back, to check that they list each held night once, add up to their totals, and show each date's own refund and difference. The layout and the wording of errors are only checked on fixed examples.
 - That the claims mean what NOTES.md says. A separate, slow model checks the charges, refund, waiver and refusal for every date of a generated marina's year, and the date on which the refund runs out. Those years include plain and leap Februaries, and seasons and perks that reach outside the contract.
+- That a statement has its note exactly when a free tariff from that night on really gives a larger refund, on generated marinas.
 - That listing one more perk changes no quote for a date before it was used, on generated marinas.
 - Which dates `dates_around` picks, on generated marinas.
 - On fixed examples: which mix is shown when several cost the same, reading the options and the files, and the exit codes 1, 2 and 3.

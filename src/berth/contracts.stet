@@ -130,6 +130,13 @@ pub spec fn are_nights_of(contract: Contract, nights: [Night]) -> Bool {
     }
 }
 
+// No two changes share a date, so a contract stands for only one list of nights.
+proof fn nights_are_settled(contract: Contract, nights: [Night], others: [Night]) {
+  require has_sound_dates(contract)
+  require are_nights_of(contract, nights) and are_nights_of(contract, others)
+  claim nights == others
+}
+
 fn Contract.nights(self) -> List<Night> {
   claim are_nights_of(self, result)
   claim 365 <= result.size <= 366

@@ -36,3 +36,76 @@ fn Schedule.missing_tariffs_from(self, held: Size, retained: Money) -> Date? {
   perks_left = perk_charges_left(@nights[held].date, last_date, @contract.perks)
   if @mixes[priced].cost + perks_left < retained { unpriced.date } else { none }
 }
+
+// An owner who isn't warned has lost nothing: no tariffs that start on or after the first unpriced
+// night could raise their refund, wherever they're put in the list.
+pub proof fn no_warning_means_nothing_is_lost(
+  schedule: Schedule,
+  fuller: Schedule,
+  unpriced: Date,
+  leaving: Date,
+) {
+  require fuller.contract == schedule.contract and schedule.is_first_unpriced(unpriced)
+  require every tariff in fuller.tariffs {
+    schedule.tariffs.has(tariff) or tariff.season.first_night >= unpriced
+  }
+
+  claim if schedule.quote(leaving) returns first and fuller.quote(leaving) returns second {
+    first.missing_tariffs_from is not none or second.refund <= first.refund
+  }
+
+  priced = schedule.mixes.size - 1
+  nights_are_settled(schedule.contract, schedule.nights, fuller.nights)
+  paid_nights_have_tariffs(schedule.mixes[priced], priced, schedule.tariffs, schedule.nights)
+  prove time.days_between(schedule.contract.starts, unpriced) == priced
+  prove every tariff in fuller.tariffs {
+    schedule.tariffs.has(tariff)
+      or every night in schedule.nights[..priced] { not is_permitted_on(tariff, night) }
+  }
+
+  prove every later, mix in fuller.mixes {
+    schedule.mixes[min(later, priced)].cost <= mix.cost
+  } by {
+    held = min(later, priced)
+    prove covers(mix.stays, held, fuller.tariffs, fuller.nights)
+    prove covers(mix.stays, held, fuller.tariffs, schedule.nights)
+    later_tariffs_save_nothing(
+      schedule.mixes[held],
+      held,
+      schedule.tariffs,
+      mix.stays,
+      fuller.tariffs,
+      schedule.nights,
+    )
+  }
+}
+
+// The stays that begin in the first `held` nights cover them, and are all on listed tariffs.
+proof fn later_tariffs_save_nothing(
+  cheapest: Mix,
+  held: Int,
+  listed: [Tariff],
+  stays: [Stay],
+  fuller: [Tariff],
+  nights: [Night],
+) {
+  require 0 <= held <= nights.size
+  require is_cheapest(cheapest, held, listed, nights) and covers(stays, held, fuller, nights)
+  require every tariff in fuller {
+    listed.has(tariff) or every night in nights[..held] { not is_permitted_on(tariff, night) }
+  }
+
+  claim cheapest.cost <= stays.sum(stay => stay.price)
+
+  early = stays.filter(stay => stay.from < held)
+  renumbered = early.map(stay => relisted(stay, fuller, listed))
+  prove covers(renumbered, held, listed, nights)
+  prove renumbered.sum(stay => stay.price) == early.sum(stay => stay.price)
+}
+
+// The same stay, with its tariff's position in another list.
+spec fn relisted(stay: Stay, from: [Tariff], to: [Tariff]) -> Stay {
+  tariff = from.get(stay.tariff) else return stay
+  position = to.find(tariff) else return stay
+  Stay { ..stay, tariff: position }
+}

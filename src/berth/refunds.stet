@@ -11,7 +11,7 @@ pub type Schedule {
   mixes: List<Mix>,
   perk_charges: List<Price>,
 }
-  claim are_nights_of(@contract, @nights)
+  claim has_sound_dates(@contract) and are_nights_of(@contract, @nights)
   claim 1 <= @mixes.size <= @nights.size + 1 <= 367 and are_bounded(@mixes)
   claim every held, mix in @mixes {
     pays_for(mix, held, @tariffs, @nights) and is_cheapest(mix, held, @tariffs, @nights)
