@@ -58,6 +58,20 @@ test "a statement says why a charge was waived" {
   expect almost_earned.contains("Waived, to match leaving on 2026-01-03   -110.00\n")
 }
 
+test "a later perk that leaves the named date's refund alone doesn't change the wording" {
+  next = each(lift(0, "2026-01-03"), lift(70, "2026-01-03", "2026-01-03"), lift(70, "2026-01-04"))
+  schedule = with_perks([lift(150, "2026-01-01", "2026-01-03"), next])
+  statement = schedule.statement(date("2026-01-02"))
+  expect statement.contains("Waived, to match leaving on 2026-01-03   -110.00\n")
+}
+
+test "a later perk that's itself waived in full doesn't change the wording" {
+  // The second week is paid for by the 10th, so staying on to earn the next perk costs nothing.
+  perks: List<Perk> = [lift(500, "2026-01-01", "2026-01-12"), lift(70, "2026-01-11", "2026-01-14")]
+  statement = with_perks(perks).statement(date("2026-01-10"))
+  expect statement.contains("Waived, to match leaving on 2026-01-12   -420.00\n")
+}
+
 test "a name can't add a line to a statement" {
   forged = Perk { ..lift(1, "2026-01-01"), name: "lift\nRefund 9,999.00" }
   expect not with_perks([forged]).statement(date("2026-01-02")).contains("\nRefund 9")
