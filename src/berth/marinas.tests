@@ -119,6 +119,10 @@ pub fn Marina.all_tariffs(self) -> List<Tariff> {
   tariffs
 }
 
+pub fn Marina.perk(self, name: Str, price: Amount, used_on: Date, earned_on: Date?) -> Perk {
+  Perk { name, price: @money(price), used_on, earned_on }
+}
+
 pub fn Marina.contract(self) -> Contract {
   var contract = Contract {
     starts: @day(0),

@@ -7,13 +7,14 @@ pub fn Schedule.statement(self, leaving: Date) -> Text fails Refusal {
   claim never panics
 
   quote = @quote(leaving)
+  proof waiver_matches_its_date(self, leaving)
   held = quote.nights_held.with_noun("night", "nights")
   var sections: List<Text> = [
     "Contract from {@contract.starts}, leaving on {leaving} after {held}\n",
   ]
   if quote.nights_held > 0 { sections.push(@stay_table(quote.mix, quote.nights_held)) }
   if not @contract.perks.is_empty() { sections.push(perk_table(@contract.perks, leaving)) }
-  sections.push(total_table(quote, @contract.annual_price))
+  sections.push(@total_table(quote))
   if quote.missing_tariffs_from is some(date) {
     sections.push("Note: the refund could be larger if the nights from {date} had tariffs.\n")
   }
@@ -58,24 +59,36 @@ fn perk_table(perks: [Perk], leaving: Date) -> Text {
   unicode.format_table(rows, [:left, :left, :left, :right])
 }
 
-fn total_table(quote: Quote, annual_price: Price) -> Text {
+fn Schedule.total_table(self, quote: Quote) -> Text {
+  proved require if quote.cap is some(:later_date(date)) { @quote(date) returns _ }
+
   var rows: List<List<Text>> = [
     ["Stays", amount(quote.mix.cost)],
     ["Perks", amount(quote.perk_charges)],
   ]
   if quote.cap is some(cap) {
-    reason = match cap {
-      :annual_price => "Waived, as above the annual price"
-      :later_date(date) => "Waived, to match leaving on {date}"
-    }
-
-    rows.push([reason, "-{amount(quote.waived)}"])
+    rows.push([@waiver_wording(cap, quote.refund), "-{amount(quote.waived)}"])
   }
 
   rows.push(["Retained", amount(quote.retained)])
-  rows.push(["Prepaid", amount(annual_price)])
+  rows.push(["Prepaid", amount(@contract.annual_price)])
   rows.push(["Refund", amount(quote.refund)])
   unicode.format_table(rows, [:left, :right])
+}
+
+fn Schedule.waiver_wording(self, cap: Cap, refund: Money) -> Text {
+  proved require if cap is :later_date(date) { @quote(date) returns _ }
+
+  // It says just that it matches a date exactly when that date has the same refund.
+  claim if cap is :later_date(date) {
+    (result == "Waived, to match leaving on {date}")
+      == (@quote(date) returns other and other.refund == refund)
+  }
+
+  match cap {
+    :annual_price => "Waived, as above the annual price"
+    :later_date(date) => "Waived, to match leaving on {date}"
+  }
 }
 
 fn amount(money: Money) -> Text { money.text().with_commas() }

@@ -126,17 +126,31 @@ fn read_perks(printed: Str, perks: [Perk], leaving: Date) -> Money {
   lines[1..].sum(line => money(line[3]))
 }
 
+// Checks that asking about the date that a waiver names would bear its wording out.
+fn read_waiver(wording: Str, schedule: Schedule, quote: Quote, later: Date) {
+  if schedule.quote(later).refund == quote.refund {
+    expect wording == "Waived, to match leaving on {later}"
+    return
+  }
+
+  expect wording == "Waived, to match leaving on {later} without later perks"
+  perks = schedule.contract.perks.filter(perk => perk.used_on <= quote.leaving)
+  without_later_perks = Schedule(Contract { ..schedule.contract, perks }, schedule.tariffs)
+  expect without_later_perks.quote(later).refund == quote.refund
+}
+
 // Checks that the totals lead from the lines' charges to the quote's refund.
-fn read_totals(printed: Str, stays: Money, perks: Money, prepaid: Money, quote: Quote) {
+fn read_totals(printed: Str, stays: Money, perks: Money, schedule: Schedule, quote: Quote) {
+  prepaid = schedule.contract.annual_price
   var lines = rows(printed), waived: Money = 0
   expect lines.all(line => line.size == 2)
   if quote.cap is some(cap) {
     waiver = lines.remove(2)
     waived = -signed_money(waiver[1])
     expect waived > 0
-    expect waiver[0] == match cap {
-      :annual_price => "Waived, as above the annual price"
-      :later_date(later) => "Waived, to match leaving on {later}"
+    match cap {
+      :annual_price => { expect waiver[0] == "Waived, as above the annual price" }
+      :later_date(later) => read_waiver(waiver[0], schedule, quote, later)
     }
   }
 
@@ -155,7 +169,7 @@ fn expect_to_add_up(marina: Marina, schedule: Schedule, leaving: Date) {
   held = time.days_between(marina.day(0), leaving)
   nights = if held == 1 { "night" } else { "nights" }
   statement = schedule.statement(leaving)
-  agreed = marina.contract()
+  agreed = schedule.contract
   var sections = statement.split_text("\n\n").list()
   expect sections.remove(0)
     == "Contract from {agreed.starts}, leaving on {leaving} after {held} {nights}"
@@ -170,7 +184,7 @@ fn expect_to_add_up(marina: Marina, schedule: Schedule, leaving: Date) {
   if quote.missing_tariffs_from is not none { _ = sections.pop() }
 
   [totals] = sections else panic("only the totals are left")
-  read_totals(totals, stays, perks, agreed.annual_price, quote)
+  read_totals(totals, stays, perks, schedule, quote)
 }
 
 test "a statement lists each held night once, and adds up" (marina: Marina, whens: [When; 4]) {
@@ -183,6 +197,26 @@ test "a statement lists each held night once, and adds up" (marina: Marina, when
       expect_to_add_up(marina, schedule, day)
       expect_to_add_up(marina, schedule, day.plus_days(-1) else panic("it's in the calendar"))
     }
+  }
+}
+
+// Drawn perks seldom overlap, so this adds one that's used while another is waiting to be earned.
+test "a waiver's wording is true of the date that it names" (
+  marina: Marina,
+  whens: [When; 3],
+  prices: (Amount, Amount),
+  next_earned: When?,
+) {
+  nights = whens.map(when => marina.night(when)).sorted()
+  var agreed = marina.contract()
+  agreed.perks.push(marina.perk("waiting", prices.0, nights[0], nights[2]))
+  earned_on = next_earned.map(when => marina.date(when))
+  agreed.perks.push(marina.perk("next", prices.1, nights[1], earned_on))
+
+  schedule = Schedule(agreed, marina.all_tariffs())
+  for night in nights {
+    expect_to_add_up(marina, schedule, night)
+    expect_to_add_up(marina, schedule, night.plus_days(-1) else panic("it's in the calendar"))
   }
 }
 
@@ -210,7 +244,7 @@ test "a statement has a note exactly when missing tariffs could raise its refund
 ) {
   [used_on, cut, earned_on] = whens.map(when => marina.night(when)).sorted() else panic("it has 3")
   var agreed = marina.contract()
-  agreed.perks.push(Perk { name: "waiting", price: marina.money(price), used_on, earned_on })
+  agreed.perks.push(marina.perk("waiting", price, used_on, earned_on))
   listed = ending_before(cut, marina.all_tariffs())
   schedule = Schedule(agreed, listed)
 
