@@ -12,6 +12,7 @@ None.
 6. I'm only charged for perks that I used and hadn't earned.
 7. From any date, a number of monthly payments in a row reaches at least the same day that many months on, or that month's last day if it has no such day.
 8. If my statement has no note, adding tariffs that start on or after the first unpriced night can't raise its refund.
+9. If my statement says only that it matches leaving on another date, that date's refund is the same.
 
 ## Other rules
 - The night of the leaving date isn't held, so leaving on the first day costs no nights.
@@ -27,7 +28,7 @@ None.
 - A perk's charge vanishes on the day that it's earned. So an owner is never charged more than they would be for staying on until any later date that can be priced, and the difference is waived.
 - Staying on is priced by the tariffs and changes that are listed, even for nights that were never held. So leaving out a later tariff can lose a waiver, and a change that's dated after leaving can raise or lower the refund.
 - A statement ends with a note exactly when its refund would be larger if the contract's first night that has no tariff, and all those after it, were free. The note names that night. It changes no figure and no exit code, and a comparison's lines get none.
-- A perk is charged if it was used on or before the leaving date. One that's dated later is shown as not used by then, and makes no difference to the refund. So a waiver matches leaving on a later date without any perk that's used meanwhile, and that date's own refund may be smaller.
+- A perk is charged if it was used on or before the leaving date. One that's dated later is shown as not used by then, and makes no difference to the refund. So a waiver matches leaving on a later date without any perk that's used meanwhile, and that date's own refund may be smaller. Just where it differs, the waiver's line ends "without later perks".
 - A perk's `earned_on` may be any date. If it's after the contract's last night, no early leaver earns the perk.
 - Changes and the uses of perks have to be dated within the contract's year, and no two changes may share a date.
 - No price may be above 1,000,000,000,000.00, and nor may the perks that are owed on any one date, so that totals can't overflow.

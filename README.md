@@ -79,16 +79,17 @@ These hold of the library's other calls:
 - Among the dates that can be priced, nothing is refunded on the date from `refund_runs_out` or after it, and something is on each date before it. If it returns no date, something is refunded on all of them.
 - `leaving_dates` returns each date of the contract's year once, in order.
 - The lines that are worked out for a statement's stays have each held night once, in order, under the tariff that pays for it. Each charges that tariff's price once for each of its stays, and together they come to the cost of the stays.
+- The words that are worked out for a waiver are just "Waived, to match leaving on" and its date exactly when that date has the same refund.
 - The lines that are worked out for a comparison have the leaving date and each date that was asked for once, in order, and no others. Each has that date's refund and its difference from the leaving date's, or else that date's refusal.
 - None of the calls in the table above panics, short of running out of memory.
 
-The proofs begin with a `Contract` and `Tariff`s that have already been read, and stop before anything is turned into text. They take the calendar from Stet's `time` module.
+The proofs begin with a `Contract` and `Tariff`s that have already been read, and apart from a waiver's words, they stop before anything is turned into text. They take the calendar from Stet's `time` module.
 
 ## What's checked at run time
 As each record is read or built: that prices are from 0 to the limit, that a boat's length is above 0, that a season's dates and a tariff's lengths are in order, and that a contract starts before the year 9999. Reading a record that breaks one of these fails, but building one in code panics, so check your own users' input first.
 
 ## What's only tested
-- All of the printed text, including its figures and each perk's line. Statements and comparisons for generated marinas are read back, to check that they list each held night once, add up to their totals, and show each date's own refund and difference. The layout and the wording of errors are only checked on fixed examples.
+- All of the printed text, including its figures and each perk's line. Statements and comparisons for generated marinas are read back, to check that they list each held night once, add up to their totals, word a waiver truly, with "without later perks" where its date's own refund differs, and show each date's own refund and difference. The layout and the wording of errors are only checked on fixed examples.
 - That the claims mean what NOTES.md says. A separate, slow model checks the charges, refund, waiver and refusal for every date of a generated marina's year, and the date on which the refund runs out. Those years include plain and leap Februaries, and seasons and perks that reach outside the contract.
 - That a statement has its note exactly when a free tariff from that night on really gives a larger refund, on generated marinas.
 - That listing one more perk changes no quote for a date before it was used, on generated marinas.

@@ -7,7 +7,6 @@ pub fn Schedule.statement(self, leaving: Date) -> Text fails Refusal {
   claim never panics
 
   quote = @quote(leaving)
-  proof waiver_matches_its_date(self, leaving)
   held = quote.nights_held.with_noun("night", "nights")
   var sections: List<Text> = [
     "Contract from {@contract.starts}, leaving on {leaving} after {held}\n",
@@ -60,14 +59,16 @@ fn perk_table(perks: [Perk], leaving: Date) -> Text {
 }
 
 fn Schedule.total_table(self, quote: Quote) -> Text {
-  proved require if quote.cap is some(:later_date(date)) { @quote(date) returns _ }
+  proved require if quote.cap is some(cap) {
+    @is_reason_to_waive(quote.nights_held, quote.retained, cap)
+  }
 
   var rows: List<List<Text>> = [
     ["Stays", amount(quote.mix.cost)],
     ["Perks", amount(quote.perk_charges)],
   ]
   if quote.cap is some(cap) {
-    rows.push([@waiver_wording(cap, quote.refund), "-{amount(quote.waived)}"])
+    rows.push([@waiver_wording(quote, cap), "-{amount(quote.waived)}"])
   }
 
   rows.push(["Retained", amount(quote.retained)])
@@ -76,18 +77,23 @@ fn Schedule.total_table(self, quote: Quote) -> Text {
   unicode.format_table(rows, [:left, :right])
 }
 
-fn Schedule.waiver_wording(self, cap: Cap, refund: Money) -> Text {
-  proved require if cap is :later_date(date) { @quote(date) returns _ }
+fn Schedule.waiver_wording(self, quote: Quote, cap: Cap) -> Text {
+  proved require @is_reason_to_waive(quote.nights_held, quote.retained, cap)
 
   // It says just that it matches a date exactly when that date has the same refund.
   claim if cap is :later_date(date) {
     (result == "Waived, to match leaving on {date}")
-      == (@quote(date) returns other and other.refund == refund)
+      == (@quote(date) returns other and other.refund == quote.refund)
   }
 
+  proof paid_nights_have_tariffs(@mixes[@mixes.size - 1], @mixes.size - 1, @tariffs, @nights)
   match cap {
     :annual_price => "Waived, as above the annual price"
-    :later_date(date) => "Waived, to match leaving on {date}"
+    :later_date(date) => {
+      other = @quote(date) catch _ { panic("a waiver names a date that can be priced") }
+      wording = "Waived, to match leaving on {date}"
+      if other.refund == quote.refund { wording } else { "{wording} without later perks" }
+    }
   }
 }
 

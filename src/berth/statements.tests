@@ -66,10 +66,11 @@ test "a later perk that leaves the named date's refund alone doesn't change the 
 }
 
 test "a later perk that's itself waived in full doesn't change the wording" {
-  // The second week is paid for by the 10th, so staying on to earn the next perk costs nothing.
-  perks: List<Perk> = [lift(500, "2026-01-01", "2026-01-12"), lift(70, "2026-01-11", "2026-01-14")]
+  // The second week is paid for in full by the 13th, so staying on to earn the next perk costs
+  // nothing.
+  perks: List<Perk> = [lift(500, "2026-01-01", "2026-01-13"), lift(70, "2026-01-11", "2026-01-14")]
   statement = with_perks(perks).statement(date("2026-01-10"))
-  expect statement.contains("Waived, to match leaving on 2026-01-12   -420.00\n")
+  expect statement.contains("Waived, to match leaving on 2026-01-13   -400.00\n")
 }
 
 test "a name can't add a line to a statement" {
