@@ -268,6 +268,43 @@ test "a waiver says so if its date only matches without later perks" with scenar
   })
 }
 
+test "a berth that's typed in another case keeps its tariffs" with scenarios {
+  winter = ("2026-10-01", "2027-03-31")
+  tariffs = [
+    tariff_text("Winter month", "monthly", 340, winter),
+    tariff_text("Inner basin", "seasonal", 1400, winter, `, "berths": ["C1", "C2"]`),
+  ]
+  contract = contract_text("2026-10-01", 4800, "c2")
+  with_examples(() => {
+    expected = """
+      Contract from 2026-10-01, leaving on 2027-03-25 after 175 nights
+
+      Tariff       First night  Last night  Nights         Price    Charge
+      Inner basin  2026-10-01   2027-03-24     175  1 x 1,400.00  1,400.00
+
+      Stays     1,400.00
+      Perks         0.00
+      Retained  1,400.00
+      Prepaid   4,800.00
+      Refund    3,400.00
+
+      Leaving on    Refund  Difference
+      2027-02-01  3,440.00      +40.00
+      2027-03-25  3,400.00              the date given
+
+      """
+    expect leave_with(contract, tariffs, "2027-03-25 --compare 2027-02-01")
+      == CommandResult { stdout: expected }
+  })
+}
+
+test "a berth is printed as it was typed" with scenarios {
+  with_examples(() => {
+    expect leave_with(contract_text("2026-10-01", 4800, "Quay c2"), [], "2026-10-02")
+      == refused(1, "no tariff covers the night of 2026-10-01 for a 9.50 m boat in berth Quay c2")
+  })
+}
+
 test "a date that has no refund exits with 1" with scenarios {
   with_examples(() => {
     expect leave("2026-03-31") == refused(1, "the contract doesn't start until 2026-04-01")

@@ -24,6 +24,16 @@ test "a tariff that lists berths is only for those" {
   expect tariff(:nightly, 40).permits(night("2026-06-01", berth: "B1"))
 }
 
+test "only the case of the letters A to Z is ignored in a berth's name" {
+  inner = Tariff { ..tariff(:nightly, 40), berths: ["Az1", "Ö2", "[k]"] }
+  expect inner.permits(night("2026-06-01", berth: each("az1", "AZ1", "aZ1", "Ö2", "[K]")))
+
+  // U+212A is the kelvin sign, whose lower case is k.
+  for berth in ["Az1 ", "Az 1", "Az01", "Az", "", "ö2", "O2", "\{k}", "[\u{212A}]"] {
+    expect not inner.permits(night("2026-06-01", berth: berth))
+  }
+}
+
 test "a month follows the calendar" {
   (first, last, next) = each(
     ("2026-01-15", "2026-02-14", "2026-02-15"),
