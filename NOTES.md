@@ -24,7 +24,7 @@ None.
 - A season has years in its dates, so it doesn't repeat.
 - A change of boat or berth only changes which tariffs are permitted, and not the annual price. Top-up payments aren't modeled.
 - A stay runs on through a change of boat or berth if its tariff is for both.
-- Berth names are matched exactly, so "c2" isn't "C2".
+- Berth names that differ only in the case of the letters A to Z are the same berth, in the contract, its changes and the tariffs. Any other difference makes another berth. Names are printed as they were typed.
 - A perk's charge vanishes on the day that it's earned. So an owner is never charged more than they would be for staying on until any later date that can be priced, and the difference is waived.
 - Staying on is priced by the tariffs and changes that are listed, even for nights that were never held. So leaving out a later tariff can lose a waiver, and a change that's dated after leaving can raise or lower the refund.
 - A statement ends with a note exactly when its refund would be larger if the contract's first night that has no tariff, and all those after it, were free. The note names that night. It changes no figure and no exit code, and a comparison's lines get none.

@@ -42,7 +42,7 @@ Both are JSON, as in examples/. Dates are written as 2026-08-14. Prices and leng
 | A tariff | `name`, `price`, `term` (`nightly`, `weekly`, `monthly` or `seasonal`), `season` (`first_night` and `last_night`) | `min_length` and `max_length`, both inclusive, and `berths`, if it's only for some |
 
 These slips aren't refused, and each can change the refund:
-- A misspelled berth goes unnoticed, and loses the tariffs that list the real one.
+- "c2" and "C2" are the same berth, but any other misspelling of a berth goes unnoticed, and loses the tariffs that list the real one.
 - An empty list of `berths` means all of them.
 - A lift that's taken on the way out must be dated no later than the leaving date to be charged.
 
@@ -63,7 +63,7 @@ It's the package in src/berth, which only computes on what it's given. To use it
 ## What's proved
 For every contract, list of tariffs and leaving date, these hold of the quote:
 - Each night that was held is paid for by exactly one stay, and no stay is used for any other night. The stays are in date order, and each begins as the one before it ends.
-- Each stay is at its tariff's price, and lasts no longer than its term: one night, seven nights, a calendar month or its season. On each of its nights, the tariff is in season, and is for the boat and the berth that the latest change gave.
+- Each stay is at its tariff's price, and lasts no longer than its term: one night, seven nights, a calendar month or its season. On each of its nights, the tariff is in season, and is for the boat and the berth that the latest change gave. Berths are matched without regard to the case of the letters A to Z.
 - From any date, a number of whole months in a row reaches at least the same day that many months on, or that month's last day if it has no such day.
 - No permitted stays within the contract's year cover those nights for less, even if they overlap or run past the leaving date.
 - The perk charges are the prices of just the perks that had been used and not earned.

@@ -14,7 +14,8 @@ fn usable_nights(marina: Marina, contract: Contract, tariff: Tariff) -> List<Boo
     usable.push(
       tariff.season.first_night <= day <= tariff.season.last_night
         and tariff.min_length <= length <= (tariff.max_length else length)
-        and (tariff.berths.is_empty() or tariff.berths.has(berth))
+        and (tariff.berths.is_empty()
+          or tariff.berths.any(name => name.upper_ascii() == berth.upper_ascii()))
     )
   }
 

@@ -17,7 +17,14 @@ pub type Day = Int where 1 <= it <= 31
 
 pub type Length = Int where 9 <= it <= 11
 pub type Amount = Int where 0 <= it <= 400
-pub type Quay = east | west
+
+// There are two berths, and each is typed in two ways.
+pub table Quay  | typed: Str {
+  east          | "east"
+  east_capitals | "EAST"
+  west          | "west"
+  west_capital  | "West"
+}
 
 // Every amount is in one of these units, so that amounts are printed with and without commas.
 pub table Unit | cents: Int {
@@ -103,7 +110,7 @@ fn Marina.tariff(self, name: Str, plan: TariffPlan) -> Tariff {
     },
     min_length: Meters(min(one_length, other_length else one_length)),
     max_length: other_length.map(length => Meters(max(one_length, length))),
-    berths: if plan.quay is some(quay) { [quay.name] } else { [] },
+    berths: if plan.quay is some(quay) { [quay.typed] } else { [] },
   }
 }
 
@@ -135,7 +142,7 @@ pub fn Marina.contract(self) -> Contract {
     (when, quay, length) = planned else continue
     on = @night(when)
     if contract.changes.any(change => change.on == on) { continue }
-    contract.changes.push(Change { on, berth: quay.name, boat_length: Meters(length) })
+    contract.changes.push(Change { on, berth: quay.typed, boat_length: Meters(length) })
   }
 
   for index, planned in @perks {

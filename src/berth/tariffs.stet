@@ -31,7 +31,14 @@ pub spec fn is_permitted_on(tariff: Tariff, night: Night) -> Bool {
   tariff.season.first_night <= night.date <= tariff.season.last_night
     and tariff.min_length <= night.boat_length
     and (if tariff.max_length is some(longest) { night.boat_length <= longest })
-    and (tariff.berths.is_empty() or any berth in tariff.berths { berth == night.berth })
+    and (tariff.berths.is_empty()
+      or any berth in tariff.berths { is_same_berth(berth, night.berth) })
+}
+
+// The names differ at most in the case of the letters A to Z.
+pub spec fn is_same_berth(name: Str, other: Str) -> Bool {
+  name.size == other.size
+    and every at in 0..name.size { name[at].lower_ascii() == other[at].lower_ascii() }
 }
 
 fn Tariff.permits(self, night: Night) -> Bool {
@@ -40,7 +47,10 @@ fn Tariff.permits(self, night: Night) -> Bool {
   if night.date < @season.first_night or night.date > @season.last_night { return false }
   if night.boat_length < @min_length { return false }
   if @max_length is some(longest) and night.boat_length > longest { return false }
-  @berths.is_empty() or @berths.has(night.berth)
+
+  // Most names are typed alike, and an exact search finds those faster.
+  if @berths.is_empty() or @berths.has(night.berth) { return true }
+  @berths.any(berth => berth.equals_no_case_ascii(night.berth))
 }
 
 // One payment lasts from the first night to the last. This leaves out `max_nights`, so that a slip
