@@ -348,6 +348,19 @@ test "a mistake in the tariffs exits with 2" with scenarios {
   })
 }
 
+test "a negative limit on length exits with 2" with scenarios {
+  (limits, field) = each(
+    (`"min_length": -10, "max_length": -1`, "min_length"),
+    (`"min_length": -0.01`, "min_length"),
+    (`"max_length": -0.01`, "max_length"),
+  )
+  small = tariff_text("Small boats", "monthly", 300, ("2026-01-01", "2029-12-31"), ", {limits}")
+  with_examples(() => {
+    expect leave_with(contract_text("2026-10-31", 4000), [month_tariff, small], "2026-12-01")
+      == refused(2, "tariffs: \"[1].{field}\": must be at least 0")
+  })
+}
+
 test "a missing file exits with 2" with scenarios {
   with_examples(() => {
     expect run_command("contract x --leaving 2026-08-14") == refused(2, "x: no such file or folder")
