@@ -17,6 +17,23 @@ test "a range of lengths includes both of its ends" {
   expect not medium.permits(night("2026-06-01", 12.01))
 }
 
+test "a tariff is read exactly when its limits on length are in order, from 0 up" {
+  limits: List<Meters?> = [none, -10, -1, -0.01, 0, 0.01, 9.5]
+  (shortest, longest) = (each(limits), each(limits))
+  var fields = `"name": "Night", "term": "nightly", "price": 40, `
+  fields.add(`"season": {"first_night": "2026-04-01", "last_night": "2026-09-30"}`)
+  if shortest is some(limit) { fields.add(", \"min_length\": {limit}") }
+  if longest is some(limit) { fields.add(", \"max_length\": {limit}") }
+
+  is_sound = 0 <= (shortest else 0) <= (longest else 100)
+  _ = json.decode_strict<Tariff>("\{{fields}}") catch e {
+    expect not is_sound and "{e}".contains("length")
+    return
+  }
+
+  expect is_sound
+}
+
 test "a tariff that lists berths is only for those" {
   inner = Tariff { ..tariff(:nightly, 40), berths: ["A1", "A2"] }
   expect inner.permits(night("2026-06-01", berth: "A2"))
