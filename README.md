@@ -39,7 +39,7 @@ Both are JSON, as in examples/. Dates are written as 2026-08-14. Prices and leng
 | The contract | `starts`, `annual_price`, `berth`, `boat_length` | `changes`, `perks` |
 | A change | `on`, and the `berth` and `boat_length` from that night | |
 | A perk | `name`, `price`, `used_on` | `earned_on`, the first leaving date on which it's free. Without it, any early leaver pays |
-| A tariff | `name`, `price`, `term` (`nightly`, `weekly`, `monthly` or `seasonal`), `season` (`first_night` and `last_night`) | `min_length` and `max_length`, both inclusive, and `berths`, if it's only for some |
+| A tariff | `name`, `price`, `term` (`nightly`, `weekly`, `monthly` or `seasonal`), `season` (`first_night` and `last_night`) | `min_length` and `max_length`, both inclusive and at least 0, and `berths`, if it's only for some |
 
 These slips aren't refused, and each can change the refund:
 - "c2" and "C2" are the same berth, but any other misspelling of a berth goes unnoticed, and loses the tariffs that list the real one.
@@ -86,7 +86,7 @@ These hold of the library's other calls:
 The proofs begin with a `Contract` and `Tariff`s that have already been read, and apart from a waiver's words, they stop before anything is turned into text. They take the calendar from Stet's `time` module.
 
 ## What's checked at run time
-As each record is read or built: that prices are from 0 to the limit, that a boat's length is above 0, that a season's dates and a tariff's lengths are in order, and that a contract starts before the year 9999. Reading a record that breaks one of these fails, but building one in code panics, so check your own users' input first.
+As each record is read or built: that prices are from 0 to the limit, that a boat's length is above 0, that a tariff's limits on it aren't negative, that a season's dates and a tariff's lengths are in order, and that a contract starts before the year 9999. Reading a record that breaks one of these fails, but building one in code panics, so check your own users' input first.
 
 ## What's only tested
 - All of the printed text, including its figures and each perk's line. Statements and comparisons for generated marinas are read back, to check that they list each held night once, add up to their totals, word a waiver truly, with "without later perks" where its date's own refund differs, and show each date's own refund and difference. The layout and the wording of errors are only checked on fixed examples.

@@ -19,8 +19,8 @@ pub data Tariff {
   term: Term,
   price: Price,
   season: Season,
-  min_length: Meters = 0,
-  max_length: Meters? = none,
+  min_length: LengthLimit = 0,
+  max_length: LengthLimit? = none,
   berths: List<Text> = [],
 } where min_length <= (max_length else min_length), "min_length is above max_length"
 
