@@ -21,16 +21,24 @@ def save(name, value):
         json.dump(value, file)
 
 
-save("contract.json", {
+contract = {
     "starts": days[0],
     "annual_price": 10**12,
     "berth": "B0",
     "boat_length": 10,
     "changes": [{"on": day, "berth": berths[n % 50], "boat_length": 10} for n, day in enumerate(days)],
     "perks": [{"name": "lift", "price": 1, "used_on": days[n % 366]} for n in range(10_000)],
+}
+save("contract.json", contract)
+save("earning.json", {
+    **contract,
+    "berth": "b0",
+    "changes": [{**change, "berth": change["berth"].lower()} for change in contract["changes"]],
+    "perks": [{**perk, "earned_on": days[-1]} for perk in contract["perks"]],
 })
 terms = [("nightly", 40), ("weekly", 200), ("monthly", 600), ("seasonal", 9000)]
 save("many.json", [tariff(term, price + extra) for extra in range(500) for term, price in terms])
+save("short.json", [{**tariff("monthly", 600), "season": {"first_night": days[0], "last_night": days[-32]}}])
 save("costly.json", [tariff("nightly", 10**12)])
 PYTHON
 
@@ -46,3 +54,8 @@ expect_line '^Refund +999,999,982,800\.00$'
 "$PROGRAM" contract.json costly.json --leaving 2028-12-31 --all-dates > out
 expect_line '^Stays +365,000,000,000,000\.00$'
 expect_line '^Refund +0\.00$'
+
+# December has no tariff, and staying through it would have earned every perk.
+"$PROGRAM" earning.json short.json --leaving 2028-12-01 --all-dates > out
+expect_line '^Stays +6,600\.00$'
+expect_line '^Note: the refund could be larger if the nights from 2028-12-01 had tariffs\.$'
