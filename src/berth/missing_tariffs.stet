@@ -57,6 +57,8 @@ pub proof fn no_warning_means_nothing_is_lost(
   priced = schedule.mixes.size - 1
   nights_are_settled(schedule.contract, schedule.nights, fuller.nights)
   paid_nights_have_tariffs(schedule.mixes[priced], priced, schedule.tariffs, schedule.nights)
+
+  // Without the steps from here on, the search takes far longer.
   prove time.days_between(schedule.contract.starts, unpriced) == priced
   prove every tariff in fuller.tariffs {
     schedule.tariffs.has(tariff)
@@ -100,7 +102,6 @@ proof fn later_tariffs_save_nothing(
   early = stays.filter(stay => stay.from < held)
   renumbered = early.map(stay => relisted(stay, fuller, listed))
   prove covers(renumbered, held, listed, nights)
-  prove renumbered.sum(stay => stay.price) == early.sum(stay => stay.price)
 }
 
 // The same stay, with its tariff's position in another list.

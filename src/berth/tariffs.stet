@@ -89,9 +89,8 @@ fn month_end(date: Date) -> Date {
   Date { ..date, day: time.days_in_month(date.year, date.month) }
 }
 
-// Months in a row never fall behind the calendar. If each of these dates is the first night, or a
-// later one, that a month from the date before doesn't pay for, then the last is at least that many
-// months after the first.
+// Months in a row never fall behind the calendar. If a month from each of these dates is over by
+// the next, then the last date is at least that many calendar months after the first.
 pub proof fn months_in_a_row_keep_up(dates: [Date]) {
   require dates.size > 0
   require every next in 1..dates.size { not is_within_term(:monthly, dates[next - 1], dates[next]) }
