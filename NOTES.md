@@ -13,6 +13,8 @@ None.
 7. From any date, a number of monthly payments in a row reaches at least the same day that many months on, or that month's last day if it has no such day.
 8. If my statement has no note, adding tariffs that start on or after the first unpriced night can't raise its refund.
 9. If my statement says only that it matches leaving on another date, that date's refund is the same.
+10. Each of my stays by the meter pays for the longest boat that it covers, and rule 3 holds at those prices.
+11. With one boat all year, every refund is what it would be if each payment had been worked out by hand and entered as a flat price.
 
 ## Other rules
 - The night of the leaving date isn't held, so leaving on the first day costs no nights.
@@ -22,8 +24,12 @@ None.
 - A month may start on any date, and ends on the morning of the same day of the next month, or of that month's last day if it has no such day. A month whose first night is the last day of a calendar month ends on the morning of the next month's last day, so one from 30 November runs to 31 December.
 - A seasonal stay is one unbroken run of nights in its season. So one night in a berth that it isn't for can lose the seasonal price, or charge it twice.
 - A season has years in its dates, so it doesn't repeat.
-- A change of boat or berth only changes which tariffs are permitted, and not the annual price. Top-up payments aren't modeled.
-- A stay runs on through a change of boat or berth if its tariff is for both.
+- A change of boat or berth changes which tariffs are permitted, and a change of boat changes the payments by the meter. Neither changes the annual price. Top-up payments aren't modeled.
+- A stay may run on through a change of boat or berth if its tariff is for both. The cheapest mix weighs that against ending it at the change.
+- A charged length is the boat's length, rounded up to a multiple of any `round_up_to`, and then raised to any `min_charged_length`, which isn't itself rounded. Each payment is rounded alone, to the nearest cent, with half a cent going up.
+- A stay by the meter is charged on the longest boat of the nights that it's used for, so a boat that comes on or after the leaving date doesn't count. A tariff's `min_length` and `max_length` go by the real length.
+- A perk by the meter is charged on the boat for the night of its `used_on`, counting a change on that date.
+- Stays that follow each other share a line just when they have the same tariff and the same charged length, if any. A table has the column "By the meter" just when one of its own lines is priced that way, and a perk fills it whatever its standing.
 - Berth names that differ only in the case of the letters A to Z are the same berth, in the contract, its changes and the tariffs. Any other difference makes another berth. Names are printed as they were typed.
 - A perk's charge vanishes on the day that it's earned. So an owner is never charged more than they would be for staying on until any later date that can be priced, and the difference is waived.
 - Staying on is priced by the tariffs and changes that are listed, even for nights that were never held. So leaving out a later tariff can lose a waiver, and a change that's dated after leaving can raise or lower the refund.
@@ -32,4 +38,6 @@ None.
 - A perk's `earned_on` may be any date. If it's after the contract's last night, no early leaver earns the perk.
 - Changes and the uses of perks have to be dated within the contract's year, and no two changes may share a date.
 - No price may be above 1,000,000,000,000.00, and nor may the perks that are owed on any one date, so that totals can't overflow.
+- That limit is also on each perk's payment, even if it's never owed, and on each tariff's for the longest boat of the contract's nights, even if it's never used. A boat that's replaced on the first night isn't one of those.
+- A charged length has to fit in 64 bits of centimeters, as every length does. One that's rounded up past that is refused in the same way, even at a price of 0.
 - Another date in a comparison that can't be priced is listed with the reason, and doesn't stop the refund.
