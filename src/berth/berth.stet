@@ -3,8 +3,8 @@
 
 pub module
 
-part comparisons, contracts, missing_tariffs, mixes, perks, refunds, runs, statements, tariffs
-part mix_proofs
+part comparisons, contracts, missing_tariffs, mixes, perks, rates, refunds, runs, statements
+part tariffs, mix_proofs
 
 must only panic explicitly
 
@@ -23,6 +23,7 @@ pub type Price = Money where 0 <= it <= max_price
 pub type Meters = Decimal(2)
 pub type BoatLength = Meters where it > 0
 pub type LengthLimit = Meters where it >= 0
+pub type LengthStep = Meters where it > 0
 
 // One night of a contract, with the boat and the berth that the owner had on it. A night has the
 // date of the evening on which it begins.

@@ -1,0 +1,84 @@
+// How a tariff or a perk is priced, and what one payment of it comes to for a boat.
+
+part of berth
+
+pub type Rate = flat(Price) | by_the_meter(MeterRate)
+
+// The defaults leave a boat's length as it is.
+pub data MeterRate {
+  price_per_meter: Price,
+  round_up_to: LengthStep = 0.01,
+  min_charged_length: LengthLimit = 0,
+}
+
+// A flat price has no charged length.
+pub data Payment { price: Price, charged_length: Meters? }
+
+// What's too large about a rate for some boat.
+pub type Excess = payment | charged_length
+
+Excess is Shown {
+  fn text(self) -> Text {
+    match self {
+      :payment => "a payment above {amount(max_price)}"
+      :charged_length => "a charged length that's too long to count"
+    }
+  }
+}
+
+// The boat's length is rounded up first, and only then raised to the minimum.
+pub spec fn charged_length_for(rate: Rate, boat_length: Meters) -> Meters? {
+  :by_the_meter(meter) = rate else return none
+  steps = boat_length.units.ceil_div(meter.round_up_to.units)
+  max(meter.round_up_to * steps, meter.min_charged_length)
+}
+
+// One payment, to the nearest cent, with half a cent going up.
+pub spec fn price_for(rate: Rate, boat_length: Meters) -> Money {
+  match rate {
+    :flat(price) => price
+    :by_the_meter(meter) => {
+      length = charged_length_for(rate, boat_length) else 0
+      Money.units((meter.price_per_meter.units * length.units + 50) / 100)
+    }
+  }
+}
+
+pub spec fn has_excess(rate: Rate, boat_length: Meters, excess: Excess) -> Bool {
+  match excess {
+    :payment => price_for(rate, boat_length) > max_price
+    :charged_length => {
+      charged_length_for(rate, boat_length) is some(length) and length.units > Int.max_value()
+    }
+  }
+}
+
+pub spec fn is_chargeable(rate: Rate, boat_length: Meters) -> Bool {
+  not has_excess(rate, boat_length, :payment) and not has_excess(rate, boat_length, :charged_length)
+}
+
+fn Rate.payment(self, boat_length: BoatLength) -> Payment fails Excess {
+  claim succeeds == is_chargeable(self, boat_length)
+  claim if fails excess { has_excess(self, boat_length, excess) }
+  claim if succeeds { result.price == price_for(self, boat_length) }
+  claim if succeeds {
+    result.charged_length == charged_length_for(self, boat_length)
+  }
+
+  match self {
+    :flat(price) => Payment { price, charged_length: none }
+    :by_the_meter(meter) => {
+      length = meter.charged_length(boat_length) else fail :charged_length
+      product = Money(meter.price_per_meter).mul(length, :half_up) else fail :payment
+      Payment { price: Price.of(product) else fail :payment, charged_length: length }
+    }
+  }
+}
+
+// Returns none if rounding up overflows.
+fn MeterRate.charged_length(self, boat_length: BoatLength) -> Meters? {
+  spare = boat_length % @round_up_to
+  shortfall: Meters = if spare == 0 { 0 } else { @round_up_to - spare }
+  rounded = try shortfall.checked_add(boat_length)
+  max(rounded, @min_charged_length)
+}
