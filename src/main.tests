@@ -366,3 +366,68 @@ test "a missing file exits with 2" with scenarios {
     expect run_command("contract x --leaving 2026-08-14") == refused(2, "x: no such file or folder")
   })
 }
+
+test "a mistake in how a tariff is priced exits with 2" with scenarios {
+  (fields, message) = each(pricing_mistakes)
+  with_examples(() => {
+    write_file("tariffs", tariffs_json.replace(`, "price": 34.00`, fields))
+    expect leave("2026-08-14") == refused(2, "tariffs: \"[0]{message}")
+  })
+}
+
+// Each has a record's fields for its price, and the message from the end of the record's path.
+const pricing_mistakes: List<(Text, Text)> = [
+  (`, "price": 34, "price_per_meter": 3.55`, `": give just one of price and price_per_meter`),
+  ("", `": give just one of price and price_per_meter`),
+  (`, "price": null`, `": give just one of price and price_per_meter`),
+  (`, "price": 34, "round_up_to": 0.01`, `": round_up_to needs a price_per_meter`),
+  (`, "price": 34, "min_charged_length": 0`, `": min_charged_length needs a price_per_meter`),
+  (`, "price_per_meter": -0.01`, `.price_per_meter": must be 0 to 1000000000000`),
+  (`, "price_per_meter": 1000000000000.01`, `.price_per_meter": must be 0 to 1000000000000`),
+  (`, "price_per_meter": 3.555`, `.price_per_meter": must have at most 2 digits after the point`),
+  (`, "price_per_meter": 3, "round_up_to": 0`, `.round_up_to": must be more than 0`),
+  (
+    `, "price_per_meter": 3, "round_up_to": 0.125`,
+    `.round_up_to": must have at most 2 digits after the point`,
+  ),
+  (
+    `, "price_per_meter": 3, "min_charged_length": -0.01`,
+    `.min_charged_length": must be at least 0`,
+  ),
+]
+
+fn meter_tariff_text(name: Str, term: Str, price_per_meter: Str, more: Str = "") -> Text {
+  flat = tariff_text(name, term, 0, summer, more)
+  flat.replace(`"price": 0`, "\"price_per_meter\": {price_per_meter}")
+}
+
+// Writes a contract for 4,800 from 1 April 2026. Each change is a date, a berth and a length.
+fn contract_with_boats(length: Str, changes: [(Str, Str, Str)], perks: [Str] = []) -> Text {
+  listed = changes.map(((on, berth, boat_length)) => {
+    "\{\"on\": \"{on}\", \"berth\": \"{berth}\", \"boat_length\": {boat_length}}"
+  })
+
+  """
+    \{"starts": "2026-04-01", "annual_price": 4800, "berth": "A7", "boat_length": {length},
+    "changes": [{listed.join(", ")}], "perks": [{perks.join(", ")}]}
+    """
+}
+
+test "a tariff that's too large for the longest boat exits with 2" with scenarios {
+  (too_costly, longest) = ("a payment above 1,000,000,000,000.00", "92233720368547758.07")
+  (length, price_per_meter, more, excess): (Str, Str, Text, Str) = each(
+    ("10.01", "100000000000", "", too_costly),
+    ("10", "0.01", ", \"round_up_to\": {longest}", too_costly),
+    ("10", "2", ", \"min_charged_length\": {longest}", too_costly),
+    (longest, "0", `, "round_up_to": 1`, "a charged length that's too long to count"),
+  )
+  contract = contract_with_boats("9.5", [("2027-01-01", "A7", length)])
+  tariffs = [
+    tariff_text("Night", "nightly", 34, summer),
+    meter_tariff_text("Month", "monthly", price_per_meter, more),
+  ]
+  with_examples(() => {
+    expect leave_with(contract, tariffs, "2026-04-05")
+      == refused(2, "tariffs: the tariff \"Month\" has {excess} for the longest boat")
+  })
+}

@@ -48,7 +48,7 @@ fn model_costs(marina: Marina, contract: Contract) -> List<Money> {
     for index, tariff in tariffs {
       for night in first..min(first + nights_bought(tariff.term, marina.day(first)), most_held) {
         if not usable[index][night] { break }
-        total = so_far + tariff.price
+        total = so_far + (tariff.price else panic("drawn tariffs are flat"))
         costs[night + 1] = min(total, costs[night + 1] else total)
       }
     }

@@ -23,6 +23,7 @@ pub type ContractError =
   | two_changes_on(Date)
   | perk_outside_contract(Date)
   | perks_too_costly
+  | tariff_too_large(name: Text, excess: Excess)
 
 ContractError is Shown {
   fn text(self) -> Text {
@@ -31,6 +32,7 @@ ContractError is Shown {
       :two_changes_on(date) => "there are two changes on {date}"
       :perk_outside_contract(date) => "the perk used on {date} is outside the contract's year"
       :perks_too_costly => "the perks come to more than {max_price.text().with_commas()}"
+      :tariff_too_large(name, excess) => "the tariff \"{name}\" has {excess} for the longest boat"
     }
   }
 }
@@ -59,8 +61,8 @@ pub spec fn has_sound_dates(contract: Contract) -> Bool {
     and (every perk in contract.perks { contract.starts <= perk.used_on < contract.ends() })
 }
 
-// The contract really has the mistake that the error names.
-pub spec fn has_mistake(contract: Contract, error: ContractError) -> Bool {
+// The contract, or a tariff for one of its boats, really has the mistake that the error names.
+pub spec fn has_mistake(contract: Contract, tariffs: [Tariff], error: ContractError) -> Bool {
   match error {
     :change_outside_contract(date) => {
       not (contract.starts <= date < contract.ends())
@@ -74,12 +76,16 @@ pub spec fn has_mistake(contract: Contract, error: ContractError) -> Bool {
         and any perk in contract.perks { perk.used_on == date }
     }
     :perks_too_costly => any date: Date { owed_for(contract.perks, date) > max_price }
+    :tariff_too_large(name, excess) => any tariff in tariffs {
+      tariff.name == name
+        and any night in contract.nights() { has_excess(tariff.rate(), night.boat_length, excess) }
+    }
   }
 }
 
 fn Contract.check(self) fails ContractError {
   claim succeeds == has_sound_dates(self)
-  claim if fails error { has_mistake(self, error) }
+  claim if fails error { has_mistake(self, [], error) }
 
   var change_dates = Set<Date>()
   for index, change in @changes {

@@ -6,14 +6,28 @@
 part of berth
 
 // One payment of a tariff, which is used for the nights `from..until`. The contract's first night
-// is 0, and `tariff` is a position in the list of tariffs.
-pub data Stay { tariff: Size, price: Price, from: Size, until: Size }
+// is 0, and `tariff` is a position in the list of tariffs. A flat price has no charged length.
+pub data Stay { tariff: Size, price: Price, charged_length: Meters?, from: Size, until: Size }
 
 pub data Mix { stays: List<Stay>, cost: Money }
 
 pub spec fn is_permitted(stay: Stay, tariffs: [Tariff], nights: [Night]) -> Bool {
   tariff = tariffs.get(stay.tariff) else return false
-  stay.price == tariff.price and is_permitted_for(tariff, stay.from, stay.until, nights)
+  is_permitted_for(tariff, stay.from, stay.until, nights)
+    and stay.price == price_for(tariff.rate(), longest_boat(nights, stay.from, stay.until))
+    and stay.charged_length
+      == charged_length_for(tariff.rate(), longest_boat(nights, stay.from, stay.until))
+}
+
+// The length of the longest boat on the nights `from..until`.
+pub spec fn longest_boat(nights: [Night], from: Int, until: Int) -> Meters {
+  require 0 <= from < until <= nights.size
+  claim every night in from..until { nights[night].boat_length <= result }
+  claim any night in from..until { nights[night].boat_length == result }
+  decreases until - from
+
+  if from + 1 == until { return nights[from].boat_length }
+  max(nights[from].boat_length, longest_boat(nights, from + 1, until))
 }
 
 // The nights `from..until` fit in the tariff's term, and it's permitted on each of them.
@@ -67,7 +81,7 @@ spec fn are_consecutive(nights: [Night]) -> Bool {
 // list ends early if it comes to a night on which no tariff is permitted.
 fn cheapest_mixes(tariffs: [Tariff], nights: [Night]) -> List<Mix> {
   require nights.size <= 366
-  proved require are_consecutive(nights)
+  proved require are_consecutive(nights) and are_chargeable(tariffs, nights)
   claim 1 <= result.size <= nights.size + 1
   claim are_bounded(result)
   claim every held, mix in result { pays_for(mix, held, tariffs, nights) }
@@ -101,7 +115,7 @@ fn cheapest_mixes(tariffs: [Tariff], nights: [Night]) -> List<Mix> {
 // Returns the stay that ends the next mix, which is for `mixes.size` nights.
 fn best_last_stay(tariffs: [Tariff], nights: [Night], mixes: [Mix]) -> Stay? {
   require 1 <= mixes.size <= nights.size <= 366
-  proved require are_consecutive(nights) and are_bounded(mixes)
+  proved require are_consecutive(nights) and are_bounded(mixes) and are_chargeable(tariffs, nights)
   claim if result is some(stay) {
     is_permitted(stay, tariffs, nights) and stay.until == mixes.size
   }
@@ -130,7 +144,10 @@ fn best_last_stay(tariffs: [Tariff], nights: [Night], mixes: [Mix]) -> Stay? {
       }
     }
 
+    rate = tariff.rate()
+    var longest = nights[until - 1].boat_length
     for from in reverse earliest_start(tariff, nights, until)..until {
+      invariant longest == longest_boat(nights, min(from, until - 1), until)
       invariant if best is some(stay) {
         is_permitted(stay, tariffs, nights) and stay.until == until
       }
@@ -147,7 +164,12 @@ fn best_last_stay(tariffs: [Tariff], nights: [Night], mixes: [Mix]) -> Stay? {
         }
       }
 
-      stay = Stay { tariff: index, price: tariff.price, from, until }
+      longest = max(longest, nights[from].boat_length)
+      Payment { price, charged_length } = rate.payment(longest) catch _ {
+        panic("the tariffs were checked for the contract's longest boat")
+      }
+
+      stay = Stay { tariff: index, price, charged_length, from, until }
       if best is some(rival) and rank(rival, mixes) <= rank(stay, mixes) { continue }
       best = stay
     }

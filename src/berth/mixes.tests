@@ -1,5 +1,5 @@
 import ./marinas { months_from }
-import ./samples { change, contract, date, season, tariff }
+import ./samples { change, contract, date, season, tariff, tariff_by_the_meter }
 
 // Describes the cheapest mix for a contract's first nights, as in "weekly 0..7, nightly 7..8".
 fn mix_for(count: Size, tariffs: [Tariff], held: Contract = contract("2026-01-01")) -> Text {
@@ -75,4 +75,33 @@ test "there's no mix past a night that has no tariff" {
 
 test "one seasonal stay can last for all of a leap year" {
   expect mix_for(366, [tariff(:seasonal, 5000)], contract("2028-01-01")) == "seasonal 0..366"
+}
+
+// The boat is 10 m long, but 14 m on the fourth and fifth nights, and 12 m from then on.
+fn three_boats() -> Contract {
+  changes: List<Change> = [change("2026-01-04", "A1", 14), change("2026-01-06", "A1", 12)]
+  Contract { ..contract("2026-01-01"), changes }
+}
+
+test "a stay by the meter pays for the longest boat of the nights that it's used for" {
+  mixes =
+    cheapest_mixes([tariff_by_the_meter(each(:weekly, :seasonal), 20)], three_boats().nights())
+  expect mixes[3].stays == [Stay { tariff: 0, price: 200, charged_length: 10, from: 0, until: 3 }]
+  expect mixes[4].cost == 280
+  expect mixes[7].stays == [Stay { tariff: 0, price: 280, charged_length: 14, from: 0, until: 7 }]
+}
+
+test "a stay by the meter ends at a change of boat if that's cheaper" {
+  expect mix_for(10, [tariff_by_the_meter(:weekly, 20)], three_boats())
+    == "weekly 0..3, weekly 3..10"
+
+  // Ending the first week as the longest boat goes would save nothing, so it stays whole.
+  expect mix_for(12, [tariff_by_the_meter(:weekly, 20)], three_boats())
+    == "weekly 0..7, weekly 7..12"
+}
+
+test "between equal payments, the first tariff is chosen, however it's priced" {
+  flat = Tariff { ..tariff(:weekly, 200), name: "flat" }
+  expect mix_for(7, [flat, tariff_by_the_meter(:weekly, 20)]) == "flat 0..7"
+  expect mix_for(7, [tariff_by_the_meter(:weekly, 20), flat]) == "weekly 0..7"
 }

@@ -4,11 +4,10 @@ part of berth
 
 pub type Rate = flat(Price) | by_the_meter(MeterRate)
 
-// The defaults leave a boat's length as it is.
 pub data MeterRate {
   price_per_meter: Price,
-  round_up_to: LengthStep = 0.01,
-  min_charged_length: LengthLimit = 0,
+  round_up_to: LengthStep,
+  min_charged_length: LengthLimit,
 }
 
 // A flat price has no charged length.
@@ -24,6 +23,20 @@ Excess is Shown {
       :charged_length => "a charged length that's too long to count"
     }
   }
+}
+
+// Gathers the fields that a tariff and a perk have in common.
+fn rate_of(price: Price?, per_meter: Price?, step: LengthStep?, minimum: LengthLimit?) -> Rate {
+  require price is not none or per_meter is not none
+
+  price_per_meter = per_meter else return :flat(price else never)
+
+  // Every length is a multiple of 0.01, and above 0.
+  :by_the_meter(MeterRate {
+    price_per_meter,
+    round_up_to: step else 0.01,
+    min_charged_length: minimum else 0,
+  })
 }
 
 // The boat's length is rounded up first, and only then raised to the minimum.

@@ -65,15 +65,18 @@ pub fn Schedule.new(take contract: Contract, take tariffs: List<Tariff>) -> Sche
     fails ContractError {
   claim never panics
 
-  // A contract is refused exactly when it has a mistake, whatever the tariffs are.
-  claim succeeds == is_well_formed(old contract)
-  claim if fails error { has_mistake(old contract, error) }
+  // A contract is refused exactly when it has a mistake, or a tariff is too large for its boats.
+  claim succeeds
+    == (is_well_formed(old contract) and are_chargeable(old tariffs, (old contract).nights()))
+
+  claim if fails error { has_mistake(old contract, old tariffs, error) }
   claim if succeeds {
     result.contract == old contract and result.tariffs == old tariffs
   }
 
   contract.check()
   nights = contract.nights()
+  check_tariffs(tariffs, nights)
   mixes = cheapest_mixes(tariffs, nights)
   perk_charges = nights.map(night => perk_charges_on(night.date, contract.perks))
   prove every date: Date { owed_for(contract.perks, date) <= max_price } by {

@@ -1,4 +1,4 @@
-import ./samples { change, contract, date, season, tariff }
+import ./samples { change, contract, date, season, tariff, tariff_by_the_meter }
 
 // A contract for 2026 at 1,000, with nights at 40 and weeks at 180.
 fn schedule() -> Schedule {
@@ -40,4 +40,28 @@ test "a contract with a slip in it has no schedule" {
     Contract { ..contract("2026-01-01"), changes },
     [],
   ) fails :change_outside_contract(_)
+}
+
+test "a tariff's payment has to be within the limit for the longest boat, even if it's never used" {
+  unused = Tariff {
+    ..tariff_by_the_meter(:monthly, 100_000_000_000),
+    season: season("2020-01-01", "2020-01-31"),
+    max_length: 5,
+  }
+
+  _ = Schedule(contract("2026-01-01"), [unused])
+
+  changes: List<Change> = [change(each("2026-01-01", "2026-12-31"), "A1", 10.01)]
+  longer = Contract { ..contract("2026-01-01"), changes }
+  expect Schedule(longer, [tariff(:nightly, 40), unused]) fails :tariff_too_large(
+    "monthly",
+    :payment,
+  )
+}
+
+test "a boat that's replaced on the first night doesn't count toward that limit" {
+  changes: List<Change> = [change("2026-01-01", "A1", 10)]
+  replaced = Contract { ..contract("2026-01-01"), boat_length: 20, changes }
+  schedule = Schedule(replaced, [tariff_by_the_meter(:monthly, 100_000_000_000)])
+  expect schedule.quote(date("2026-01-02")).mix.cost == max_price
 }

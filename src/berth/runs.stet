@@ -2,19 +2,32 @@
 
 part of berth
 
-// `count` stays on one tariff that follow each other, over the nights `from..until`.
-data Run { tariff: Size, from: Size, until: Size, count: Size, charge: Money }
+// `count` stays that follow each other over the nights `from..until`, with one tariff and one
+// charged length. `price` is one payment.
+data Run {
+  tariff: Size,
+  price: Price,
+  charged_length: Meters?,
+  from: Size,
+  until: Size,
+  count: Size,
+  charge: Money,
+}
 
-// The run is on the tariff of each stay that's used for any of its nights, has all of that stay's
-// nights, and charges the tariff's price once for each such stay.
+// The run has the tariff, the charged length and the price of each stay that's used for any of its
+// nights, has all of that stay's nights, and charges that price once for each such stay.
 spec fn is_run_of(run: Run, stays: [Stay], tariffs: [Tariff]) -> Bool {
-  tariff = tariffs.get(run.tariff) else return false
-  run.from < run.until
-    and run.charge == tariff.price * run.count
+  run.tariff < tariffs.size
+    and run.from < run.until
+    and run.charge == run.price * run.count
     and run.count == stays.count(stay => stay.from < run.until and run.from < stay.until)
     and every stay in stays {
       if stay.from < run.until and run.from < stay.until {
-        stay.tariff == run.tariff and run.from <= stay.from and stay.until <= run.until
+        stay.tariff == run.tariff
+          and stay.price == run.price
+          and stay.charged_length == run.charged_length
+          and run.from <= stay.from
+          and stay.until <= run.until
       }
     }
 }
@@ -28,15 +41,23 @@ spec fn list_each_night(runs: [Run], held: Int) -> Bool {
     and every night in 0..held { runs.count(run => run.from <= night < run.until) == 1 }
 }
 
+// No run has the tariff and the charged length of the one before it, so none could be joined.
+spec fn are_distinct(runs: [Run]) -> Bool {
+  every next in 1..runs.size {
+    runs[next - 1].tariff != runs[next].tariff
+      or runs[next - 1].charged_length != runs[next].charged_length
+  }
+}
+
 fn Schedule.runs(self, mix: Mix, held: Size) -> List<Run> {
   proved require mix.stays.size <= 366 and pays_for(mix, held, @tariffs, @nights)
-  claim list_each_night(result, held)
+  claim list_each_night(result, held) and are_distinct(result)
   claim every run in result { is_run_of(run, mix.stays, @tariffs) }
   claim result.sum(run => run.charge) == mix.cost
 
   var runs = List<Run>()
   for index, stay in mix.stays {
-    invariant list_each_night(runs, nights_after(mix.stays, index))
+    invariant list_each_night(runs, nights_after(mix.stays, index)) and are_distinct(runs)
     invariant (runs.last()?.until else 0) == nights_after(mix.stays, index)
     invariant every earlier in mix.stays[..index] {
       earlier.until <= nights_after(mix.stays, index)
@@ -46,11 +67,15 @@ fn Schedule.runs(self, mix: Mix, held: Size) -> List<Run> {
     invariant every run in runs { run.count <= index and 0 <= run.charge <= max_price * index }
     invariant runs.sum(run => run.charge) == mix.stays[..index].sum(earlier => earlier.price)
 
-    if edit runs.last() is some(run) and run.tariff == stay.tariff {
+    if edit runs.last() is some(run)
+        and run.tariff == stay.tariff
+        and run.charged_length == stay.charged_length {
       run = Run { ..run, until: stay.until, count: run.count + 1, charge: run.charge + stay.price }
     } else {
       runs.push(Run {
         tariff: stay.tariff,
+        price: stay.price,
+        charged_length: stay.charged_length,
         from: stay.from,
         until: stay.until,
         count: 1,

@@ -14,6 +14,10 @@ pub fn tariff(term: Term, price: Price) -> Tariff {
   Tariff { name: term.name, term, price, season: season("0000-01-01", "9999-12-31") }
 }
 
+pub fn tariff_by_the_meter(term: Term, price_per_meter: Price) -> Tariff {
+  Tariff { ..tariff(term, 0), price: none, price_per_meter }
+}
+
 // A contract for a boat of 10 meters in berth A1.
 pub fn contract(starts: Str, annual_price: Price = 4000) -> Contract {
   Contract { starts: date(starts), annual_price, berth: "A1", boat_length: 10 }

@@ -21,7 +21,7 @@ pub fn Schedule.statement(self, leaving: Date) -> Text fails Refusal {
   sections.join("\n")
 }
 
-// Stays that follow each other on one tariff share a line.
+// Stays that follow each other share a line if they have one tariff and one charged length.
 fn Schedule.stay_table(self, mix: Mix, held: Size) -> Text {
   proved require mix.stays.size <= 366 and pays_for(mix, held, @tariffs, @nights)
 
@@ -35,7 +35,7 @@ fn Schedule.stay_table(self, mix: Mix, held: Size) -> Text {
       "{@nights[run.from].date}",
       "{@nights[run.until - 1].date}",
       "{run.until - run.from}",
-      "{run.count} x {amount(tariff.price)}",
+      "{run.count} x {amount(run.price)}",
       amount(run.charge),
     ])
   }

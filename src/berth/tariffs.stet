@@ -17,14 +17,44 @@ pub data Season { first_night: Date, last_night: Date }
 pub data Tariff {
   name: Text,
   term: Term,
-  price: Price,
+  price: Price? = none,
+  price_per_meter: Price? = none,
+  round_up_to: LengthStep? = none,
+  min_charged_length: LengthLimit? = none,
   season: Season,
   min_length: LengthLimit = 0,
   max_length: LengthLimit? = none,
   berths: List<Text> = [],
-} where min_length <= (max_length else min_length), "min_length is above max_length"
+}
+  where min_length <= (max_length else min_length), "min_length is above max_length",
+    (price is none) != (price_per_meter is none), "give just one of price and price_per_meter",
+    price is none or round_up_to is none, "round_up_to needs a price_per_meter",
+    price is none or min_charged_length is none, "min_charged_length needs a price_per_meter"
 
 pub Tariff is Json
+
+pub fn Tariff.rate(self) -> Rate {
+  rate_of(@price, @price_per_meter, @round_up_to, @min_charged_length)
+}
+
+// Each tariff has a payment for the boat of each night, whether or not it's permitted then.
+pub spec fn are_chargeable(tariffs: [Tariff], nights: [Night]) -> Bool {
+  every tariff in tariffs {
+    every night in nights { is_chargeable(tariff.rate(), night.boat_length) }
+  }
+}
+
+fn check_tariffs(tariffs: [Tariff], nights: [Night]) fails ContractError {
+  require nights.size > 0
+  claim succeeds == are_chargeable(tariffs, nights)
+
+  longest = nights.max_by(night => night.boat_length) else never
+  for tariff in tariffs {
+    _ = tariff.rate().payment(longest.boat_length) catch excess {
+      fail :tariff_too_large(tariff.name, excess)
+    }
+  }
+}
 
 // The night is in the tariff's season, and the boat and the berth are ones that it's for.
 pub spec fn is_permitted_on(tariff: Tariff, night: Night) -> Bool {
