@@ -431,3 +431,144 @@ test "a tariff that's too large for the longest boat exits with 2" with scenario
       == refused(2, "tariffs: the tariff \"Month\" has {excess} for the longest boat")
   })
 }
+
+test "flat prices and prices by the meter are mixed" with scenarios {
+  contract = contract_with_boats("9.5", [])
+  tariffs = [
+    meter_tariff_text("Night", "nightly", "3.55"),
+    tariff_text("Week", "weekly", 185, summer),
+    meter_tariff_text("Month", "monthly", "62"),
+  ]
+  options = "2026-06-11 --compare 2026-06-01 --compare 2026-06-13"
+  with_examples(() => {
+    expected = """
+      Contract from 2026-04-01, leaving on 2026-06-11 after 71 nights
+
+      Tariff  First night  Last night  Nights       Price    Charge  By the meter
+      Month   2026-04-01   2026-05-31      61  2 x 589.00  1,178.00  9.50 m at 62.00
+      Week    2026-06-01   2026-06-07       7  1 x 185.00    185.00
+      Night   2026-06-08   2026-06-10       3   3 x 33.73    101.19  9.50 m at 3.55
+
+      Stays     1,464.19
+      Perks         0.00
+      Retained  1,464.19
+      Prepaid   4,800.00
+      Refund    3,335.81
+
+      Leaving on    Refund  Difference
+      2026-06-01  3,622.00     +286.19
+      2026-06-11  3,335.81              the date given
+      2026-06-13  3,268.35      -67.46
+
+      """
+    expect leave_with(contract, tariffs, options) == CommandResult { stdout: expected }
+  })
+}
+
+test "the charged length sets the price, and the real one what's permitted" with scenarios {
+  contract = contract_with_boats("6.1", [
+    ("2026-04-04", "A7", "7.0"),
+    ("2026-04-06", "A7", "7.3"),
+    ("2026-04-08", "A7", "9.5"),
+    ("2026-04-10", "A7", "9.61"),
+  ])
+
+  rounded = `, "round_up_to": 0.5, "min_charged_length": 7.2, "max_length": 9.7`
+  offered = `, "min_charged_length": 8, "min_length": 7.5, "max_length": 9`
+  tariffs = [
+    meter_tariff_text("Night, to 9.7 m", "nightly", "3.2", rounded),
+    meter_tariff_text("Offer, 7.5 to 9 m", "nightly", "1", offered),
+  ]
+  options = "2026-04-12 --compare 2026-04-06"
+  with_examples(() => {
+    expected = """
+      Contract from 2026-04-01, leaving on 2026-04-12 after 11 nights
+
+      Tariff           First night  Last night  Nights      Price  Charge  By the meter
+      Night, to 9.7 m  2026-04-01   2026-04-05       5  5 x 23.04  115.20  7.20 m at 3.20
+      Night, to 9.7 m  2026-04-06   2026-04-07       2  2 x 24.00   48.00  7.50 m at 3.20
+      Night, to 9.7 m  2026-04-08   2026-04-09       2  2 x 30.40   60.80  9.50 m at 3.20
+      Night, to 9.7 m  2026-04-10   2026-04-11       2  2 x 32.00   64.00  10.00 m at 3.20
+
+      Stays       288.00
+      Perks         0.00
+      Retained    288.00
+      Prepaid   4,800.00
+      Refund    4,512.00
+
+      Leaving on    Refund  Difference
+      2026-04-06  4,684.80     +172.80
+      2026-04-12  4,512.00              the date given
+
+      """
+    expect leave_with(contract, tariffs, options) == CommandResult { stdout: expected }
+  })
+}
+
+test "a season is charged on the longest boat before the leaving date" with scenarios {
+  contract = contract_with_boats("9.5", [
+    ("2026-06-20", "C2", "11.2"),
+    ("2026-07-20", "A7", "10"),
+    ("2026-08-14", "C2", "14"),
+  ])
+
+  tariffs = [
+    meter_tariff_text("Month", "monthly", "62"),
+    meter_tariff_text("Season", "seasonal", "210"),
+  ]
+  options = "2026-08-14 --compare 2026-06-20 --compare 2026-06-21 --compare 2026-08-15"
+  with_examples(() => {
+    expected = """
+      Contract from 2026-04-01, leaving on 2026-08-14 after 135 nights
+
+      Tariff  First night  Last night  Nights         Price    Charge  By the meter
+      Season  2026-04-01   2026-08-13     135  1 x 2,352.00  2,352.00  11.20 m at 210.00
+
+      Stays     2,352.00
+      Perks         0.00
+      Retained  2,352.00
+      Prepaid   4,800.00
+      Refund    2,448.00
+
+      Leaving on    Refund  Difference
+      2026-06-20  3,033.00     +585.00
+      2026-06-21  2,927.60     +479.60
+      2026-08-14  2,448.00              the date given
+      2026-08-15  1,860.00     -588.00
+
+      """
+    expect leave_with(contract, tariffs, options) == CommandResult { stdout: expected }
+  })
+}
+
+test "nights lead up to a change of boat if that's cheaper" with scenarios {
+  contract = contract_with_boats("8", [("2026-05-03", "C2", "14")])
+  tariffs = [
+    meter_tariff_text("Night", "nightly", "4"),
+    meter_tariff_text("Month", "monthly", "60"),
+  ]
+  options = "2026-06-03 --compare 2026-05-03 --compare 2026-05-04"
+  with_examples(() => {
+    expected = """
+      Contract from 2026-04-01, leaving on 2026-06-03 after 63 nights
+
+      Tariff  First night  Last night  Nights       Price  Charge  By the meter
+      Month   2026-04-01   2026-04-30      30  1 x 480.00  480.00  8.00 m at 60.00
+      Night   2026-05-01   2026-05-02       2   2 x 32.00   64.00  8.00 m at 4.00
+      Month   2026-05-03   2026-06-02      31  1 x 840.00  840.00  14.00 m at 60.00
+
+      Stays     1,384.00
+      Perks         0.00
+      Retained  1,384.00
+      Prepaid   4,800.00
+      Refund    3,416.00
+
+      Leaving on    Refund  Difference
+      2026-05-03  4,256.00     +840.00
+      2026-05-04  4,200.00     +784.00
+      2026-06-03  3,416.00              the date given
+
+      """
+    expect leave_with(contract, tariffs, options) == CommandResult { stdout: expected }
+  })
+}

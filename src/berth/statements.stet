@@ -25,22 +25,38 @@ pub fn Schedule.statement(self, leaving: Date) -> Text fails Refusal {
 fn Schedule.stay_table(self, mix: Mix, held: Size) -> Text {
   proved require mix.stays.size <= 366 and pays_for(mix, held, @tariffs, @nights)
 
-  var rows: List<List<Text>> = [
-    ["Tariff", "First night", "Last night", "Nights", "Price", "Charge"],
-  ]
+  var rows = List<List<Text>>()
   for run in @runs(mix, held) {
     tariff = @tariffs[run.tariff]
-    rows.push([
+    cells: List<Text> = [
       tariff.name,
       "{@nights[run.from].date}",
       "{@nights[run.until - 1].date}",
       "{run.until - run.from}",
       "{run.count} x {amount(run.price)}",
       amount(run.charge),
-    ])
+    ]
+    rows.push(cells + meter_cells(tariff.rate(), run.charged_length))
   }
 
-  unicode.format_table(rows, [:left, :left, :left, :right, :right, :right])
+  headings: List<Text> = ["Tariff", "First night", "Last night", "Nights", "Price", "Charge"]
+  priced_table(headings, rows, [:left, :left, :left, :right, :right, :right])
+}
+
+// A flat price has no cell, not even an empty one, so that its line doesn't end in spaces.
+fn meter_cells(rate: Rate, charged_length: Meters?) -> List<Text> {
+  (:by_the_meter(meter), some(length)) = (rate, charged_length) else return []
+  ["{length.text().with_commas()} m at {amount(meter.price_per_meter)}"]
+}
+
+// Adds the heading for `meter_cells`, if any row has one.
+fn priced_table(
+  take headings: List<Text>,
+  rows: [List<Text>],
+  alignments: [unicode.Align],
+) -> Text {
+  if rows.any(row => row.size > headings.size) { headings.push("By the meter") }
+  unicode.format_table([headings] + rows, alignments)
 }
 
 fn perk_table(perks: [Perk], leaving: Date) -> Text {

@@ -1,6 +1,6 @@
 import ./marinas { Amount, Marina, When }
 import ./printed { money, rows, signed_money }
-import ./samples { contract, date, lift, tariff }
+import ./samples { change, contract, date, lift, tariff, tariff_by_the_meter }
 
 // A contract for 2026 at 1,000, with nights at 40 and weeks at 180.
 fn with_perks(perks: [Perk]) -> Schedule {
@@ -76,6 +76,25 @@ test "a later perk that's itself waived in full doesn't change the wording" {
 test "a name can't add a line to a statement" {
   forged = Perk { ..lift(1, "2026-01-01"), name: "lift\nRefund 9,999.00" }
   expect not with_perks([forged]).statement(date("2026-01-02")).contains("\nRefund 9")
+}
+
+test "stays share a line by their charged length, and not by their boat or their price" {
+  changes: List<Change> = [change("2026-01-02", "A1", 9.2), change("2026-01-03", "A1", 1200)]
+  free = Tariff { ..tariff_by_the_meter(:nightly, 0), round_up_to: 1 }
+  schedule = Schedule(Contract { ..contract("2026-01-01"), changes }, [free])
+  expect schedule.statement(date("2026-01-04")).contains("""
+    Tariff   First night  Last night  Nights     Price  Charge  By the meter
+    nightly  2026-01-01   2026-01-02       2  2 x 0.00    0.00  10.00 m at 0.00
+    nightly  2026-01-03   2026-01-03       1  1 x 0.00    0.00  1,200.00 m at 0.00
+
+    """)
+}
+
+test "a tariff by the meter only adds its column if it's used" {
+  tariffs = [tariff(:nightly, 5000), tariff_by_the_meter(:monthly, 1000)]
+  schedule = Schedule(contract("2026-01-01"), tariffs)
+  expect schedule.statement(date("2026-01-02")).contains("  Charge\n")
+  expect schedule.statement(date("2026-01-04")).contains("  10,000.00  10.00 m at 1,000.00\n")
 }
 
 // Checks that the lines have each held night once, at their tariffs' prices, and returns their
