@@ -367,11 +367,15 @@ test "a missing file exits with 2" with scenarios {
   })
 }
 
-test "a mistake in how a tariff is priced exits with 2" with scenarios {
+test "a mistake in how a tariff or a perk is priced exits with 2" with scenarios {
   (fields, message) = each(pricing_mistakes)
   with_examples(() => {
     write_file("tariffs", tariffs_json.replace(`, "price": 34.00`, fields))
     expect leave("2026-08-14") == refused(2, "tariffs: \"[0]{message}")
+
+    write_file("tariffs", tariffs_json)
+    write_file("contract", contract_json.replace(`, "price": 260.00`, fields))
+    expect leave("2026-08-14") == refused(2, "contract: \"perks[0]{message}")
   })
 }
 
@@ -570,5 +574,106 @@ test "nights lead up to a change of boat if that's cheaper" with scenarios {
 
       """
     expect leave_with(contract, tariffs, options) == CommandResult { stdout: expected }
+  })
+}
+
+test "a perk by the meter shows its charged length, whatever its standing" with scenarios {
+  contract = contract_with_boats(
+    "9.5",
+    [("2026-06-20", "C2", "11.2")],
+    [
+      `{"name": "Lift ashore", "price_per_meter": 27.5, "round_up_to": 1, "used_on": "2026-05-09"}`,
+      `{"name": "Hull wash", "price_per_meter": 8, "used_on": "2026-05-10", "earned_on": "2026-07-01"}`,
+      `{"name": "Launch", "price_per_meter": 12.33, "used_on": "2026-06-20"}`,
+      `{"name": "Parking", "price": 60, "used_on": "2026-04-01"}`,
+      `{"name": "Mast lift", "price_per_meter": 10, "min_charged_length": 12, "used_on": "2026-08-10"}`,
+    ],
+  )
+
+  tariffs = [tariff_text("Month", "monthly", 590, summer)]
+  options = "2026-08-01 --compare 2026-06-19 --compare 2026-08-10"
+  with_examples(() => {
+    expected = """
+      Contract from 2026-04-01, leaving on 2026-08-01 after 122 nights
+
+      Tariff  First night  Last night  Nights       Price    Charge
+      Month   2026-04-01   2026-07-31     122  4 x 590.00  2,360.00
+
+      Perk         Used on     Standing          Charge  By the meter
+      Lift ashore  2026-05-09  not earned        275.00  10.00 m at 27.50
+      Hull wash    2026-05-10  earned              0.00  9.50 m at 8.00
+      Launch       2026-06-20  not earned        138.10  11.20 m at 12.33
+      Parking      2026-04-01  not earned         60.00
+      Mast lift    2026-08-10  not used by then    0.00  12.00 m at 10.00
+
+      Stays     2,360.00
+      Perks       473.10
+      Retained  2,833.10
+      Prepaid   4,800.00
+      Refund    1,966.90
+
+      Leaving on    Refund  Difference
+      2026-06-19  2,695.00     +728.10
+      2026-08-01  1,966.90              the date given
+      2026-08-10  1,256.90     -710.00
+
+      """
+    expect leave_with(contract, tariffs, options) == CommandResult { stdout: expected }
+  })
+}
+
+test "a waiver and the note use the prices by the meter" with scenarios {
+  contract = contract_with_boats(
+    "10.4",
+    [],
+    [
+      `{"name": "Lift ashore", "price_per_meter": 25, "used_on": "2026-05-09", "earned_on": "2026-09-03"}`,
+      `{"name": "Hull wash", "price_per_meter": 45, "used_on": "2026-05-10", "earned_on": "2026-10-02"}`,
+    ],
+  )
+
+  tariffs = [
+    meter_tariff_text("Night", "nightly", "3.5"),
+    meter_tariff_text("Month", "monthly", "40"),
+  ]
+  options = "2026-09-01 --compare 2026-09-03"
+  with_examples(() => {
+    expected = """
+      Contract from 2026-04-01, leaving on 2026-09-01 after 153 nights
+
+      Tariff  First night  Last night  Nights       Price    Charge  By the meter
+      Month   2026-04-01   2026-08-31     153  5 x 416.00  2,080.00  10.40 m at 40.00
+
+      Perk         Used on     Standing    Charge  By the meter
+      Lift ashore  2026-05-09  not earned  260.00  10.40 m at 25.00
+      Hull wash    2026-05-10  not earned  468.00  10.40 m at 45.00
+
+      Stays                                   2,080.00
+      Perks                                     728.00
+      Waived, to match leaving on 2026-09-03   -187.20
+      Retained                                2,620.80
+      Prepaid                                 4,800.00
+      Refund                                  2,179.20
+
+      Note: the refund could be larger if the nights from 2026-10-01 had tariffs.
+
+      Leaving on    Refund  Difference
+      2026-09-01  2,179.20              the date given
+      2026-09-03  2,179.20        0.00
+
+      """
+    expect leave_with(contract, tariffs, options) == CommandResult { stdout: expected }
+  })
+}
+
+test "a perk that's too large for its boat exits with 2, on one line" with scenarios {
+  with_examples(() => {
+    costly = contract_json.replace(`"price": 85.00`, `"price_per_meter": 200000000000`)
+    write_file("contract", costly)
+    expect leave("2026-04-05")
+      == refused(2, `contract: the perk "Hull wash" has a payment above 1,000,000,000,000.00`)
+
+    write_file("contract", costly.replace("Hull wash", `Hull\nwash`))
+    expect leave("2026-04-05").stderr.lines().size == 1
   })
 }

@@ -59,7 +59,8 @@ fn model_costs(marina: Marina, contract: Contract) -> List<Money> {
 
 fn model_perks(used: [Perk], leaving: Date) -> Money {
   earned = used.filter(perk => perk.earned_on is some(on) and on <= leaving)
-  used.sum(perk => perk.price) - earned.sum(perk => perk.price)
+  used.sum(perk => perk.price else panic("drawn perks are flat"))
+    - earned.sum(perk => perk.price else panic("drawn perks are flat"))
 }
 
 fn expect_to_match_the_model(marina: Marina) {

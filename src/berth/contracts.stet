@@ -23,6 +23,7 @@ pub type ContractError =
   | two_changes_on(Date)
   | perk_outside_contract(Date)
   | perks_too_costly
+  | perk_too_large(name: Text, excess: Excess)
   | tariff_too_large(name: Text, excess: Excess)
 
 ContractError is Shown {
@@ -32,6 +33,7 @@ ContractError is Shown {
       :two_changes_on(date) => "there are two changes on {date}"
       :perk_outside_contract(date) => "the perk used on {date} is outside the contract's year"
       :perks_too_costly => "the perks come to more than {max_price.text().with_commas()}"
+      :perk_too_large(name, excess) => "the perk \"{name}\" has {excess}"
       :tariff_too_large(name, excess) => "the tariff \"{name}\" has {excess} for the longest boat"
     }
   }
@@ -47,9 +49,11 @@ pub fn Contract.ends(self) -> Date {
 
 fn Contract.has_night(self, date: Date) -> Bool { @starts <= date < @ends() }
 
-// Its dates are sound, and the perks that are owed on any one date add up to a Price.
+// Its dates are sound, each perk has a payment, and those owed on any one date add up to a Price.
 pub spec fn is_well_formed(contract: Contract) -> Bool {
-  has_sound_dates(contract) and every date: Date { owed_for(contract.perks, date) <= max_price }
+  has_sound_dates(contract)
+    and has_chargeable_perks(contract)
+    and every date: Date { owed_under(contract, date) <= max_price }
 }
 
 // Changes and perks are dated within the year, and no two changes share a date.
@@ -75,7 +79,10 @@ pub spec fn has_mistake(contract: Contract, tariffs: [Tariff], error: ContractEr
       not (contract.starts <= date < contract.ends())
         and any perk in contract.perks { perk.used_on == date }
     }
-    :perks_too_costly => any date: Date { owed_for(contract.perks, date) > max_price }
+    :perks_too_costly => any date: Date { owed_under(contract, date) > max_price }
+    :perk_too_large(name, excess) => any perk in contract.perks {
+      perk.name == name and has_excess(perk.rate(), boat_on(contract, perk.used_on), excess)
+    }
     :tariff_too_large(name, excess) => any tariff in tariffs {
       tariff.name == name
         and any night in contract.nights() { has_excess(tariff.rate(), night.boat_length, excess) }
@@ -126,6 +133,11 @@ fn Contract.night_on(self, date: Date) -> Night {
     some(latest) => Night { date, berth: latest.berth, boat_length: latest.boat_length }
     none => Night { date, berth: @berth, boat_length: @boat_length }
   }
+}
+
+// The length of the boat for the night of that date.
+pub spec fn boat_on(contract: Contract, date: Date) -> Meters {
+  contract.night_on(date).boat_length
 }
 
 // These are all of the contract's nights, in order.

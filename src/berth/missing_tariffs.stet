@@ -17,8 +17,7 @@ pub spec fn Schedule.is_first_unpriced(self, date: Date) -> Bool {
 pub spec fn Schedule.is_lower_if_free(self, held: Int, retained: Money) -> Bool {
   priced = @mixes.size - 1
   0 <= held <= priced and any later in priced..@nights.size {
-    @mixes[priced].cost + still_owed_for(@contract.perks, @nights[held].date, @nights[later].date)
-      < retained
+    @mixes[priced].cost + still_owed_for(@perks, @nights[held].date, @nights[later].date) < retained
   }
 }
 
@@ -33,7 +32,7 @@ fn Schedule.missing_tariffs_from(self, held: Size, retained: Money) -> Date? {
 
   // With the nights free, it's cheapest to stay until the last date, and earn all that can be.
   last_date = @nights[@nights.size - 1].date
-  perks_left = perk_charges_left(@nights[held].date, last_date, @contract.perks)
+  perks_left = perk_charges_left(@nights[held].date, last_date, @perks)
   if @mixes[priced].cost + perks_left < retained { unpriced.date } else { none }
 }
 

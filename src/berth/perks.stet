@@ -3,7 +3,55 @@
 part of berth
 
 // A perk is earned by leaving on or after `earned_on`. Without that date, it takes the whole year.
-pub data Perk { name: Text, price: Price, used_on: Date, earned_on: Date? = none }
+pub data Perk {
+  name: Text,
+  price: Price? = none,
+  price_per_meter: Price? = none,
+  round_up_to: LengthStep? = none,
+  min_charged_length: LengthLimit? = none,
+  used_on: Date,
+  earned_on: Date? = none,
+}
+  where (price is none) != (price_per_meter is none), "give just one of price and price_per_meter",
+    price is none or round_up_to is none, "round_up_to needs a price_per_meter",
+    price is none or min_charged_length is none, "min_charged_length needs a price_per_meter"
+
+pub fn Perk.rate(self) -> Rate {
+  rate_of(@price, @price_per_meter, @round_up_to, @min_charged_length)
+}
+
+// A perk with its payment, which is due if it's owed. A flat price has no charged length.
+pub data PricedPerk { perk: Perk, price: Price, charged_length: Meters? }
+
+// These are the contract's perks, in order, each priced for the boat on the night of its use.
+pub spec fn are_perks_of(contract: Contract, perks: [PricedPerk]) -> Bool {
+  perks.size == contract.perks.size and every index, priced in perks {
+    boat_length = boat_on(contract, priced.perk.used_on)
+    priced.perk == contract.perks[index]
+      and priced.price == price_for(priced.perk.rate(), boat_length)
+      and priced.charged_length == charged_length_for(priced.perk.rate(), boat_length)
+  }
+}
+
+pub spec fn has_chargeable_perks(contract: Contract) -> Bool {
+  every perk in contract.perks { is_chargeable(perk.rate(), boat_on(contract, perk.used_on)) }
+}
+
+fn Contract.priced_perks(self, nights: [Night]) -> List<PricedPerk> fails ContractError {
+  proved require has_sound_dates(self) and are_nights_of(self, nights)
+  claim succeeds == has_chargeable_perks(self)
+  claim if succeeds { are_perks_of(self, result) }
+  claim if fails error { has_mistake(self, [], error) }
+
+  @perks.map(perk => {
+    night = nights[time.days_between(@starts, perk.used_on)]
+    Payment { price, charged_length } = perk.rate().payment(night.boat_length) catch excess {
+      fail ContractError.perk_too_large(perk.name, excess)
+    }
+
+    PricedPerk { perk, price, charged_length }
+  })
+}
 
 // A perk is `unused` for a leaving date that comes before it was used.
 pub type Standing = unused | earned | owed
@@ -14,13 +62,22 @@ pub spec fn is_owed(perk: Perk, leaving: Date) -> Bool {
     and (perk.earned_on is none or perk.earned_on is some(on) and leaving < on)
 }
 
-pub spec fn owed_for(perks: [Perk], leaving: Date) -> Money {
-  perks.sum(perk => if is_owed(perk, leaving) { perk.price } else { 0 })
+pub spec fn owed_for(perks: [PricedPerk], leaving: Date) -> Money {
+  perks.sum(priced => if is_owed(priced.perk, leaving) { priced.price } else { 0 })
+}
+
+// The same total, for a contract whose perks haven't been priced yet.
+pub spec fn owed_under(contract: Contract, leaving: Date) -> Money {
+  contract.perks.sum(perk => {
+    if is_owed(perk, leaving) { price_for(perk.rate(), boat_on(contract, perk.used_on)) } else { 0 }
+  })
 }
 
 // Of the perks that are owed on `leaving`, these wouldn't be earned by staying until `later`.
-pub spec fn still_owed_for(perks: [Perk], leaving: Date, later: Date) -> Money {
-  perks.sum(perk => if is_owed(perk, leaving) and is_owed(perk, later) { perk.price } else { 0 })
+pub spec fn still_owed_for(perks: [PricedPerk], leaving: Date, later: Date) -> Money {
+  perks.sum(priced => {
+    if is_owed(priced.perk, leaving) and is_owed(priced.perk, later) { priced.price } else { 0 }
+  })
 }
 
 pub fn Perk.standing(self, leaving: Date) -> Standing {
@@ -30,41 +87,46 @@ pub fn Perk.standing(self, leaving: Date) -> Standing {
   if @earned_on is some(earned_on) and earned_on <= leaving { :earned } else { :owed }
 }
 
-fn perk_charges_on(leaving: Date, perks: [Perk]) -> Price fails ContractError {
+fn perk_charges_on(leaving: Date, perks: [PricedPerk]) -> Price fails ContractError {
   claim if succeeds { result == owed_for(perks, leaving) }
   claim succeeds == (owed_for(perks, leaving) <= max_price)
   claim if fails error { error is :perks_too_costly }
 
   var total: Price = 0
-  for perk in perks {
-    if perk.standing(leaving) is not :owed { continue }
-    total = Price.of(total + perk.price) else fail :perks_too_costly
+  for priced in perks {
+    if priced.perk.standing(leaving) is not :owed { continue }
+    total = Price.of(total + priced.price) else fail :perks_too_costly
   }
 
   total
 }
 
-fn perk_charges_left(leaving: Date, later: Date, perks: [Perk]) -> Price {
+fn perk_charges_left(leaving: Date, later: Date, perks: [PricedPerk]) -> Price {
   proved require owed_for(perks, leaving) <= max_price
   claim result == still_owed_for(perks, leaving, later)
 
-  perks.sum(perk => {
-    if perk.standing(leaving) is :owed and perk.standing(later) is :owed { perk.price } else { 0 }
+  perks.sum(priced => {
+    perk = priced.perk
+    if perk.standing(leaving) is :owed and perk.standing(later) is :owed { priced.price } else { 0 }
   })
 }
 
 // Nothing is owed before the contract starts, and no more after it ends than on its last night. So
 // it's enough to add up the perks for each of its nights.
-proof fn some_night_owes_as_much(contract: Contract, nights: [Night], date: Date) {
+proof fn some_night_owes_as_much(
+  contract: Contract,
+  perks: [PricedPerk],
+  nights: [Night],
+  date: Date,
+) {
   require has_sound_dates(contract) and are_nights_of(contract, nights) and nights.size > 0
-  claim any night in nights {
-    owed_for(contract.perks, date) <= owed_for(contract.perks, night.date)
-  }
+  require are_perks_of(contract, perks)
+  claim any night in nights { owed_for(perks, date) <= owed_for(perks, night.date) }
 
   nearest = nights[max(0, min(time.days_between(contract.starts, date), nights.size - 1))]
-  prove every perk in contract.perks {
-    if is_owed(perk, date) { is_owed(perk, nearest.date) }
+  prove every priced in perks {
+    if is_owed(priced.perk, date) { is_owed(priced.perk, nearest.date) }
   }
 
-  prove owed_for(contract.perks, date) <= owed_for(contract.perks, nearest.date)
+  prove owed_for(perks, date) <= owed_for(perks, nearest.date)
 }

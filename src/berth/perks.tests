@@ -1,4 +1,4 @@
-import ./samples { contract, date, lift, tariff }
+import ./samples { change, contract, date, lift, tariff }
 
 // A contract for 2026 at 1,000, with nights at 10.
 fn with_perks(perks: [Perk]) -> Schedule {
@@ -67,4 +67,40 @@ test "a perk that's dated after leaving doesn't take away a waiver" {
   perks: List<Perk> = [lift(150, "2026-01-02", "2026-01-31"), lift(200, "2026-01-31")]
   quote = with_perks(perks).quote(date("2026-01-30"))
   expect quote.retained == 300 and quote.cap == :later_date(date("2026-01-31"))
+}
+
+fn lift_by_the_meter(price_per_meter: Price, used_on: Str, earned_on: Str? = none) -> Perk {
+  Perk { ..lift(0, used_on, earned_on), price: none, price_per_meter }
+}
+
+// The boat is 10 m long, and 12.5 m from 1 February.
+fn with_longer_boat(perks: [Perk]) -> Schedule {
+  changes: List<Change> = [change("2026-02-01", "A1", 12.5)]
+  Schedule(Contract { ..contract("2026-01-01"), changes, perks }, [tariff(:nightly, 10)])
+}
+
+test "a perk is charged on the boat for the night of its use, counting a change on that date" {
+  schedule = with_longer_boat([
+    lift_by_the_meter(20, "2026-02-01"),
+    lift(60, "2026-01-05"),
+    lift_by_the_meter(20, "2026-01-31"),
+  ])
+
+  expect schedule.perks.map(priced => priced.price) == [250, 60, 200]
+  expect schedule.perks.map(priced => priced.charged_length) == [12.5, none, 10]
+  expect schedule.quote(date("2026-01-31")).perk_charges == 260
+  expect schedule.quote(date(each("2026-02-01", "2026-03-01"))).perk_charges == 510
+}
+
+test "a perk's payment has to be within the limit for its own boat, even if it's never owed" {
+  expect with_longer_boat([lift_by_the_meter(100_000_000_000, "2026-01-31")]).perks[0].price
+    == max_price
+
+  never_owed = lift_by_the_meter(100_000_000_000, "2026-02-01", "2026-01-01")
+  expect with_longer_boat([never_owed]) fails :perk_too_large("lift", :payment)
+}
+
+test "payments by the meter count toward the limit on the perks that are owed" {
+  perks = [lift_by_the_meter(100_000_000_000, "2026-01-31"), lift(0.01, "2026-03-01")]
+  expect with_longer_boat(perks) fails :perks_too_costly
 }

@@ -8,10 +8,12 @@ pub type Schedule {
   pub readonly contract: Contract,
   pub readonly tariffs: List<Tariff>,
   pub readonly nights: List<Night>,
+  pub readonly perks: List<PricedPerk>,
   mixes: List<Mix>,
   perk_charges: List<Price>,
 }
   claim has_sound_dates(@contract) and are_nights_of(@contract, @nights)
+  claim are_perks_of(@contract, @perks)
   claim 1 <= @mixes.size <= @nights.size + 1 <= 367 and are_bounded(@mixes)
   claim every held, mix in @mixes {
     pays_for(mix, held, @tariffs, @nights) and is_cheapest(mix, held, @tariffs, @nights)
@@ -20,9 +22,7 @@ pub type Schedule {
     every tariff in @tariffs { not is_permitted_on(tariff, night) }
   }
   claim @perk_charges.size == @nights.size
-  claim every held, night in @nights {
-    @perk_charges[held] == owed_for(@contract.perks, night.date)
-  }
+  claim every held, night in @nights { @perk_charges[held] == owed_for(@perks, night.date) }
 
 // The settlement for an owner who leaves on `leaving`, and so doesn't hold that night. The marina
 // retains the cost of the mix and the perk charges, less anything waived, for which `cap` is the
@@ -76,14 +76,15 @@ pub fn Schedule.new(take contract: Contract, take tariffs: List<Tariff>) -> Sche
 
   contract.check()
   nights = contract.nights()
+  perks = contract.priced_perks(nights)
   check_tariffs(tariffs, nights)
   mixes = cheapest_mixes(tariffs, nights)
-  perk_charges = nights.map(night => perk_charges_on(night.date, contract.perks))
-  prove every date: Date { owed_for(contract.perks, date) <= max_price } by {
-    some_night_owes_as_much(contract, nights, date)
+  perk_charges = nights.map(night => perk_charges_on(night.date, perks))
+  prove every date: Date { owed_for(perks, date) <= max_price } by {
+    some_night_owes_as_much(contract, perks, nights, date)
   }
 
-  Schedule { contract, tariffs, nights, mixes, perk_charges }
+  Schedule { contract, tariffs, nights, perks, mixes, perk_charges }
 }
 
 pub fn Schedule.quote(self, leaving: Date) -> Quote fails Refusal {
@@ -109,7 +110,7 @@ pub fn Schedule.quote(self, leaving: Date) -> Quote fails Refusal {
   claim if succeeds { result.retained + result.refund == @contract.annual_price }
 
   // Only perks that were used and not earned are charged.
-  claim if succeeds { result.perk_charges == owed_for(@contract.perks, leaving) }
+  claim if succeeds { result.perk_charges == owed_for(@perks, leaving) }
 
   // The marina keeps its charges, unless the annual price or the charges for staying on are lower.
   claim if succeeds { result.mix.cost + result.perk_charges == @charges(held) }
@@ -200,7 +201,7 @@ pub spec fn Schedule.is_lowest_from(self, held: Int, amount: Money) -> Bool {
 pub spec fn Schedule.charges_until(self, held: Int, later: Int) -> Money {
   require 0 <= held <= later < min(@mixes.size, @nights.size)
 
-  @mixes[later].cost + still_owed_for(@contract.perks, @nights[held].date, @nights[later].date)
+  @mixes[later].cost + still_owed_for(@perks, @nights[held].date, @nights[later].date)
 }
 
 // A perk's charge vanishes on the day that it's earned, which could make a later refund larger. So
@@ -222,7 +223,7 @@ fn Schedule.capped_charges(self, held: Size) -> (Money, Cap?) {
     invariant every sooner in held..later { lowest <= @charges_until(held, sooner) }
 
     date = @nights[later].date
-    staying_on = @mixes[later].cost + perk_charges_left(@nights[held].date, date, @contract.perks)
+    staying_on = @mixes[later].cost + perk_charges_left(@nights[held].date, date, @perks)
     if staying_on < lowest { (lowest, cap) = (staying_on, :later_date(date)) }
   }
 
@@ -231,7 +232,7 @@ fn Schedule.capped_charges(self, held: Size) -> (Money, Cap?) {
 
 fn Schedule.charges(self, held: Size) -> Money {
   require held < @mixes.size and held < @nights.size
-  claim result == @mixes[held].cost + owed_for(@contract.perks, @nights[held].date)
+  claim result == @mixes[held].cost + owed_for(@perks, @nights[held].date)
 
   @mixes[held].cost + @perk_charges[held]
 }

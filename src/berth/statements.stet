@@ -12,7 +12,7 @@ pub fn Schedule.statement(self, leaving: Date) -> Text fails Refusal {
     "Contract from {@contract.starts}, leaving on {leaving} after {held}\n",
   ]
   if quote.nights_held > 0 { sections.push(@stay_table(quote.mix, quote.nights_held)) }
-  if not @contract.perks.is_empty() { sections.push(perk_table(@contract.perks, leaving)) }
+  if not @perks.is_empty() { sections.push(perk_table(@perks, leaving)) }
   sections.push(@total_table(quote))
   if quote.missing_tariffs_from is some(date) {
     sections.push("Note: the refund could be larger if the nights from {date} had tariffs.\n")
@@ -59,19 +59,21 @@ fn priced_table(
   unicode.format_table([headings] + rows, alignments)
 }
 
-fn perk_table(perks: [Perk], leaving: Date) -> Text {
-  var rows: List<List<Text>> = [["Perk", "Used on", "Standing", "Charge"]]
-  for perk in perks {
+fn perk_table(perks: [PricedPerk], leaving: Date) -> Text {
+  var rows = List<List<Text>>()
+  for priced in perks {
+    perk = priced.perk
     (standing, charge): (Str, Money) = match perk.standing(leaving) {
       :unused => ("not used by then", 0)
       :earned => ("earned", 0)
-      :owed => ("not earned", perk.price)
+      :owed => ("not earned", priced.price)
     }
 
-    rows.push([perk.name, "{perk.used_on}", standing, amount(charge)])
+    cells: List<Text> = [perk.name, "{perk.used_on}", standing, amount(charge)]
+    rows.push(cells + meter_cells(perk.rate(), priced.charged_length))
   }
 
-  unicode.format_table(rows, [:left, :left, :left, :right])
+  priced_table(["Perk", "Used on", "Standing", "Charge"], rows, [:left, :left, :left, :right])
 }
 
 fn Schedule.total_table(self, quote: Quote) -> Text {
