@@ -1,6 +1,7 @@
 // Compares the library with a slow model of the rules, on every date of generated marinas' years.
 
-import ./marinas { Marina, TariffPlan, When, month_length }
+import ./by_hand { boat_for, flat_perk, flat_tariff, perk_payment, tariff_payment }
+import ./marinas { Marina, Metering, TariffPlan, When, month_length }
 
 // Walks through the year, and says for each night whether the tariff may be used.
 fn usable_nights(marina: Marina, contract: Contract, tariff: Tariff) -> List<Bool> {
@@ -41,14 +42,20 @@ fn model_costs(marina: Marina, contract: Contract) -> List<Money> {
   tariffs = marina.all_tariffs()
   usable = tariffs.map(tariff => usable_nights(marina, contract, tariff))
   most_held = marina.night_count() - 1
+  boats = List.filled_by(most_held, night => boat_for(marina.day(night), contract))
   var costs = List<Money?>.filled(most_held + 1, none)
   costs[0] = Money(0)
   for first in 0..most_held {
     so_far = costs[first] else break
     for index, tariff in tariffs {
+      var longest: Meters = 0, price: Money = 0
       for night in first..min(first + nights_bought(tariff.term, marina.day(first)), most_held) {
         if not usable[index][night] { break }
-        total = so_far + (tariff.price else panic("drawn tariffs are flat"))
+        if boats[night] > longest {
+          (longest, price) = (boats[night], tariff_payment(tariff, boats[night]).price)
+        }
+
+        total = so_far + price
         costs[night + 1] = min(total, costs[night + 1] else total)
       }
     }
@@ -57,10 +64,9 @@ fn model_costs(marina: Marina, contract: Contract) -> List<Money> {
   costs.filter_map(cost => cost)
 }
 
-fn model_perks(used: [Perk], leaving: Date) -> Money {
-  earned = used.filter(perk => perk.earned_on is some(on) and on <= leaving)
-  used.sum(perk => perk.price else panic("drawn perks are flat"))
-    - earned.sum(perk => perk.price else panic("drawn perks are flat"))
+fn model_perks(used: [(Perk, Money)], leaving: Date) -> Money {
+  earned = used.filter(((perk, _)) => perk.earned_on is some(on) and on <= leaving)
+  used.sum(((_, price)) => price) - earned.sum(((_, price)) => price)
 }
 
 fn expect_to_match_the_model(marina: Marina) {
@@ -68,11 +74,12 @@ fn expect_to_match_the_model(marina: Marina) {
   schedule = marina.schedule()
   costs = model_costs(marina, contract)
   days = List.filled_by(costs.size, held => marina.day(held))
+  priced = contract.perks.map(perk => (perk, Money(perk_payment(perk, contract).price)))
 
   var runs_out: Date? = none
   for held, stays in reverse costs {
     leaving = days[held]
-    used = contract.perks.filter(perk => perk.used_on <= leaving)
+    used = priced.filter(((perk, _)) => perk.used_on <= leaving)
     perks = model_perks(used, leaving)
 
     // Going backward, `lowest` is what has set the amount that's retained.
@@ -118,6 +125,7 @@ fn plan(term: Term, price: marinas.Amount, season: (When?, When?) = (none, none)
 // Drawn marinas only meet these cases by chance. Here a season begins before the contract, a change
 // and a perk are on its last night, and perks are earned on that night and after it has ended.
 test "years that start at the calendar's edges match the model" {
+  metering: Metering? = each(none, some(:fine))
   expect_to_match_the_model(Marina {
     starts: each((2026, 1, 31), (2026, 12, 31), (2027, 3, 1), (2028, 2, 29), (2099, 11, 30)),
     unit: :small,
@@ -125,16 +133,16 @@ test "years that start at the calendar's edges match the model" {
     rack_rate: 9,
     tariffs: [
       plan(:weekly, 45),
-      plan(:monthly, 150),
+      TariffPlan { ..plan(:monthly, 150), metering },
       plan(:monthly, 140, (:anytime(100), :before_end(0))),
       plan(:seasonal, 100, (:after_start(-10), :after_start(25))),
-      plan(:seasonal, 30, (:before_end(8), none)),
+      TariffPlan { ..plan(:seasonal, 30, (:before_end(8), none)), metering },
     ],
     changes: [(:before_end(0), :west, 11), none, none],
     perks: [
-      (200, :after_start(0), :before_end(0)),
-      (70, :anytime(200), :before_end(-1)),
-      (5, :before_end(0), none),
+      (200, :after_start(0), :before_end(0), metering),
+      (70, :anytime(200), :before_end(-1), none),
+      (5, :before_end(0), none, metering),
     ],
   })
 }
@@ -188,5 +196,29 @@ test "a perk changes no quote for a date before it was used" (
   for leaving in so_far.leaving_dates().filter(date => date < nights[1]) {
     on_the_day = so_far.quote(leaving) catch :no_tariff(_) { break }
     expect with_next.quote(leaving) == on_the_day
+  }
+}
+
+type Centimeters = Int where 900 <= it <= 1100
+
+test "with one boat, prices by the meter settle as flat ones that were worked out by hand" (
+  marina: Marina,
+  centimeters: Centimeters,
+) {
+  boat_length = Meters.units(centimeters)
+  drawn = marina.contract()
+  changes = drawn.changes.map(change => Change { ..change, boat_length })
+  contract = Contract { ..drawn, boat_length, changes }
+  published = Schedule(contract, marina.all_tariffs())
+  worked_out = Schedule(
+    Contract { ..contract, perks: contract.perks.map(perk => flat_perk(perk, contract)) },
+    marina.all_tariffs().map(tariff => flat_tariff(tariff, boat_length)),
+  )
+
+  for leaving in published.leaving_dates() {
+    expect refusal(published, leaving) == refusal(worked_out, leaving)
+    var quote = published.quote(leaving) catch :no_tariff(_) { continue }
+    for edit stay in quote.mix.stays { stay.charged_length = none }
+    expect quote == worked_out.quote(leaving)
   }
 }

@@ -33,10 +33,20 @@ pub table Unit | cents: Int {
   large        | 100_000_000
 }
 
+// Ways to charge by the meter. None of them charges a drawn boat as more than 12 m.
+pub table Metering | round_up_to: Meters? | min_charged_length: Meters? {
+  exact            | none                 | none
+  fine             | 0.7                  | none
+  coarse           | 2                    | 0
+  with_minimum     | none                 | 10.25
+  with_both        | 0.3                  | 10.1
+}
+
 // A season that lacks an end runs well beyond that end of the contract.
 pub data TariffPlan {
   term: Term,
   price: Amount,
+  metering: Metering? = none,
   season: (When?, When?),
   lengths: (Length, Length?)?,
   quay: Quay?,
@@ -51,7 +61,7 @@ pub data Marina {
   rack_rate: Amount?,
   tariffs: [TariffPlan; 5],
   changes: [(When, Quay, Length)?; 3],
-  perks: [(Amount, When, When?)?; 3],
+  perks: [(Amount, When, When?, Metering?)?; 3],
 }
 
 // A month of 13 is the next year's January.
@@ -96,11 +106,14 @@ pub fn Marina.night(self, when: When) -> Date { @day(@offset(when).clamp(0, @nig
 
 pub fn Marina.money(self, amount: Int) -> Money { Money.units(amount * @unit.cents) }
 
+// No payment at this price is more than the amount, so it competes with the flat prices.
+fn Marina.per_meter(self, amount: Amount) -> Money { @money(amount).div(12, :down) }
+
 fn Marina.tariff(self, name: Str, plan: TariffPlan) -> Tariff {
   one_night = @date(plan.season.0 else :anytime(-400))
   other_night = @date(plan.season.1 else :anytime(800))
   (one_length, other_length) = plan.lengths else (9, none)
-  Tariff {
+  flat = Tariff {
     name,
     term: plan.term,
     price: @money(plan.price),
@@ -111,6 +124,15 @@ fn Marina.tariff(self, name: Str, plan: TariffPlan) -> Tariff {
     min_length: Meters(min(one_length, other_length else one_length)),
     max_length: other_length.map(length => Meters(max(one_length, length))),
     berths: if plan.quay is some(quay) { [quay.typed] } else { [] },
+  }
+
+  metering = plan.metering else return flat
+  Tariff {
+    ..flat,
+    price: none,
+    price_per_meter: @per_meter(plan.price),
+    round_up_to: metering.round_up_to,
+    min_charged_length: metering.min_charged_length,
   }
 }
 
@@ -146,12 +168,17 @@ pub fn Marina.contract(self) -> Contract {
   }
 
   for index, planned in @perks {
-    (price, used, earned) = planned else continue
-    contract.perks.push(Perk {
-      name: "perk {index}",
-      price: @money(price),
-      used_on: @night(used),
-      earned_on: earned.map(when => @date(when)),
+    (price, used, earned, metering) = planned else continue
+    flat = @perk("perk {index}", price, @night(used), earned.map(when => @date(when)))
+    contract.perks.push(match metering {
+      none => flat
+      some(way) => Perk {
+        ..flat,
+        price: none,
+        price_per_meter: @per_meter(price),
+        round_up_to: way.round_up_to,
+        min_charged_length: way.min_charged_length,
+      }
     })
   }
 

@@ -1,3 +1,4 @@
+import ./by_hand { Worked, boat_for, perk_payment, tariff_payment }
 import ./marinas { Amount, Marina, When }
 import ./printed { money, rows, signed_money }
 import ./samples { change, contract, date, lift, tariff, tariff_by_the_meter }
@@ -97,16 +98,30 @@ test "a tariff by the meter only adds its column if it's used" {
   expect schedule.statement(date("2026-01-04")).contains("  10,000.00  10.00 m at 1,000.00\n")
 }
 
-// Checks that the lines have each held night once, at their tariffs' prices, and returns their
-// total.
+// Checks that a table has the last heading exactly when a line has a cell for it.
+fn read_headings(lines: [List<Text>], usual: [Text]) {
+  is_metered = lines[1..].any(line => line.size > usual.size)
+  expect lines[0] == if is_metered { usual + ["By the meter"] } else { copy usual }
+}
+
+// Reads the cells that follow a line's charge, as the charged length and the price per meter.
+fn read_meter(cells: [Text]) -> (Meters, Money)? {
+  expect cells.size <= 1
+  (length, some(price)) = (try cells.first()).cut_text(" m at ") else panic("it has both parts")
+  (Meters.units(money(length).units), money(price))
+}
+
+// Checks that the lines have each held night once, at their tariffs' prices for each stay's longest
+// boat, and returns their total.
 fn read_stays(printed: Str, marina: Marina, quote: Quote) -> Money {
   lines = rows(printed)
-  tariffs = marina.all_tariffs()
-  expect lines[0] == ["Tariff", "First night", "Last night", "Nights", "Price", "Charge"]
+  (agreed, tariffs) = (marina.contract(), marina.all_tariffs())
+  read_headings(lines, ["Tariff", "First night", "Last night", "Nights", "Price", "Charge"])
 
-  var listed = 0, total: Money = 0, previous = ""
+  var listed = 0, total: Money = 0, previous: (Text, (Meters, Money)?)? = none
   for line in lines[1..] {
-    [name, first, last, nights, rate, charge] = line else panic("a stay's line has six cells")
+    [name, first, last, nights, rate, charge, ..] = line else panic("a stay's line has six cells")
+    by_the_meter = read_meter(line[6..])
     night_count = nights.to_int() else panic("the nights are a number")
     until = listed + night_count
     expect night_count > 0
@@ -115,12 +130,22 @@ fn read_stays(printed: Str, marina: Marina, quote: Quote) -> Money {
 
     stays = quote.mix.stays.filter(stay => listed <= stay.from < until)
     expect stays.all(stay => tariffs[stay.tariff].name == name and stay.until <= until)
-    expect name != previous
+    expect previous != (name, by_the_meter)
 
     (count, some(price)) = rate.cut_text(" x ") else panic("a price has a count")
-    expect count.to_int() == stays.size and money(price) == tariffs[stays[0].tariff].price
+    expect count.to_int() == stays.size
+    for stay in stays {
+      var longest: Meters = 0
+      for night in stay.from..stay.until {
+        longest = max(longest, boat_for(marina.day(night), agreed))
+      }
+
+      expect tariff_payment(tariffs[stay.tariff], longest)
+        == Worked { price: money(price), by_the_meter }
+    }
+
     expect money(charge) == money(price) * stays.size
-    (listed, total, previous) = (until, total + money(charge), name)
+    (listed, total, previous) = (until, total + money(charge), (name, by_the_meter))
   }
 
   expect marina.day(listed) == quote.leaving
@@ -128,18 +153,22 @@ fn read_stays(printed: Str, marina: Marina, quote: Quote) -> Money {
 }
 
 // Checks that each perk has its own line, and returns the total of their charges.
-fn read_perks(printed: Str, perks: [Perk], leaving: Date) -> Money {
+fn read_perks(printed: Str, agreed: Contract, leaving: Date) -> Money {
   lines = rows(printed)
-  expect lines[0] == ["Perk", "Used on", "Standing", "Charge"] and lines.size == perks.size + 1
-  for index, perk in perks {
-    [name, used_on, standing, charge] = lines[index + 1] else panic("a perk's line has four cells")
+  read_headings(lines, ["Perk", "Used on", "Standing", "Charge"])
+  expect lines.size == agreed.perks.size + 1
+  for index, perk in agreed.perks {
+    cells = lines[index + 1]
+    [name, used_on, standing, charge, ..] = cells else panic("a perk's line has four cells")
+    payment = perk_payment(perk, agreed)
+    expect read_meter(cells[4..]) == payment.by_the_meter
     expect name == perk.name and date(used_on) == perk.used_on
     if perk.used_on > leaving {
       expect standing == "not used by then" and money(charge) == 0
     } else if perk.earned_on is some(on) and on <= leaving {
       expect standing == "earned" and money(charge) == 0
     } else {
-      expect standing == "not earned" and money(charge) == perk.price
+      expect standing == "not earned" and money(charge) == payment.price
     }
   }
 
@@ -189,6 +218,8 @@ fn expect_to_add_up(marina: Marina, schedule: Schedule, leaving: Date) {
   held = time.days_between(marina.day(0), leaving)
   nights = if held == 1 { "night" } else { "nights" }
   statement = schedule.statement(leaving)
+  expect not statement.contains(" \n")
+
   agreed = schedule.contract
   var sections = statement.split_text("\n\n").list()
   expect sections.remove(0)
@@ -197,7 +228,7 @@ fn expect_to_add_up(marina: Marina, schedule: Schedule, leaving: Date) {
   perks: Money = if agreed.perks.is_empty() {
     0
   } else {
-    read_perks(sections.remove(0), agreed.perks, leaving)
+    read_perks(sections.remove(0), agreed, leaving)
   }
 
   expect noted_night(statement) == quote.missing_tariffs_from
