@@ -40,6 +40,20 @@ terms = [("nightly", 40), ("weekly", 200), ("monthly", 600), ("seasonal", 9000)]
 save("many.json", [tariff(term, price + extra) for extra in range(500) for term, price in terms])
 save("short.json", [{**tariff("monthly", 600), "season": {"first_night": days[0], "last_night": days[-32]}}])
 save("costly.json", [tariff("nightly", 10**12)])
+
+
+def by_the_meter(priced):
+    fields = {name: value for name, value in priced.items() if name != "price"}
+    return {**fields, "price_per_meter": priced["price"], "round_up_to": 0.5, "min_charged_length": 7}
+
+
+# The boat is a centimeter shorter each night, from 13.65 m down to 10 m.
+save("shrinking.json", {
+    **contract,
+    "changes": [{**change, "boat_length": (1365 - n) / 100} for n, change in enumerate(contract["changes"])],
+    "perks": [by_the_meter({**perk, "used_on": days[0]}) for perk in contract["perks"]],
+})
+save("metered.json", [by_the_meter(tariff(term, price + extra)) for extra in range(500) for term, price in terms[1:]])
 PYTHON
 
 expect_line() {
@@ -59,3 +73,9 @@ expect_line '^Refund +0\.00$'
 "$PROGRAM" earning.json short.json --leaving 2028-12-01 --all-dates > out
 expect_line '^Stays +6,600\.00$'
 expect_line '^Note: the refund could be larger if the nights from 2028-12-01 had tariffs\.$'
+
+# Each month pays for the boat of its first night, rounded up, and each perk for 14 m.
+"$PROGRAM" shrinking.json metered.json --leaving 2028-12-31 --all-dates > out
+expect_line '^monthly +2028-01-01 +2028-01-31 +31 +1 x 8,400\.00 +8,400\.00  14\.00 m at 600\.00$'
+expect_line '^Stays +88,200\.00$'
+expect_line '^Perks +140,000\.00$'

@@ -145,9 +145,11 @@ fn best_last_stay(tariffs: [Tariff], nights: [Night], mixes: [Mix]) -> Stay? {
     }
 
     rate = tariff.rate()
-    var longest = nights[until - 1].boat_length
+    var longest = nights[until - 1].boat_length, payment = rate.checked_payment(longest)
     for from in reverse earliest_start(tariff, nights, until)..until {
       invariant longest == longest_boat(nights, min(from, until - 1), until)
+      invariant payment.price == price_for(rate, longest)
+      invariant payment.charged_length == charged_length_for(rate, longest)
       invariant if best is some(stay) {
         is_permitted(stay, tariffs, nights) and stay.until == until
       }
@@ -164,11 +166,12 @@ fn best_last_stay(tariffs: [Tariff], nights: [Night], mixes: [Mix]) -> Stay? {
         }
       }
 
-      longest = max(longest, nights[from].boat_length)
-      Payment { price, charged_length } = rate.payment(longest) catch _ {
-        panic("the tariffs were checked for the contract's longest boat")
+      if nights[from].boat_length > longest {
+        longest = nights[from].boat_length
+        payment = rate.checked_payment(longest)
       }
 
+      Payment { price, charged_length } = payment
       stay = Stay { tariff: index, price, charged_length, from, until }
       if best is some(rival) and rank(rival, mixes) <= rank(stay, mixes) { continue }
       best = stay

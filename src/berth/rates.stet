@@ -88,6 +88,12 @@ fn Rate.payment(self, boat_length: BoatLength) -> Payment fails Excess {
   }
 }
 
+fn Rate.checked_payment(self, boat_length: BoatLength) -> Payment {
+  proved require is_chargeable(self, boat_length)
+
+  @payment(boat_length) catch _ { panic("the rate was checked for a boat at least this long") }
+}
+
 // Returns none if rounding up overflows.
 fn MeterRate.charged_length(self, boat_length: BoatLength) -> Meters? {
   spare = boat_length % @round_up_to
