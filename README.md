@@ -38,13 +38,54 @@ Both are JSON, as in examples/. Dates are written as 2026-08-14. Prices and leng
 |-|-|-|
 | The contract | `starts`, `annual_price`, `berth`, `boat_length` | `changes`, `perks` |
 | A change | `on`, and the `berth` and `boat_length` from that night | |
-| A perk | `name`, `price`, `used_on` | `earned_on`, the first leaving date on which it's free. Without it, any early leaver pays |
-| A tariff | `name`, `price`, `term` (`nightly`, `weekly`, `monthly` or `seasonal`), `season` (`first_night` and `last_night`) | `min_length` and `max_length`, both inclusive and at least 0, and `berths`, if it's only for some |
+| A perk | `name`, `price` or `price_per_meter`, `used_on` | `earned_on`, the first leaving date on which it's free. Without it, any early leaver pays |
+| A tariff | `name`, `price` or `price_per_meter`, `term` (`nightly`, `weekly`, `monthly` or `seasonal`), `season` (`first_night` and `last_night`) | `min_length` and `max_length`, both inclusive and at least 0, and `berths`, if it's only for some |
 
 These slips aren't refused, and each can change the refund:
 - "c2" and "C2" are the same berth, but any other misspelling of a berth goes unnoticed, and loses the tariffs that list the real one.
 - An empty list of `berths` means all of them.
 - A lift that's taken on the way out must be dated no later than the leaving date to be charged.
+
+### Prices by the meter
+A tariff or a perk may give `price_per_meter` in place of `price`, and the two kinds may be mixed. With it, these may be given too:
+- `round_up_to`, above 0. The boat's length is rounded up to a multiple of this.
+- `min_charged_length`, at least 0. A length that's still shorter after rounding is charged as this.
+
+One payment is the price per meter times that charged length, to the nearest cent, with half a cent going up. This price list is examples/tariffs_by_the_meter.json:
+
+    [
+      {
+        "name": "Night", "term": "nightly", "price_per_meter": 3.55,
+        "season": { "first_night": "2026-04-01", "last_night": "2027-03-31" }
+      },
+      {
+        "name": "Week", "term": "weekly", "price": 185.00,
+        "season": { "first_night": "2026-04-01", "last_night": "2027-03-31" },
+        "max_length": 10
+      },
+      {
+        "name": "Month", "term": "monthly", "price_per_meter": 62.00,
+        "round_up_to": 0.5, "min_charged_length": 8,
+        "season": { "first_night": "2026-04-01", "last_night": "2027-03-31" }
+      }
+    ]
+
+The example contract changes from a 9.5 m boat to an 11.2 m one on 20 June. Run:
+
+    tmp/main examples/contract.json examples/tariffs_by_the_meter.json --leaving 2026-07-22
+
+It lists these stays:
+
+    Tariff  First night  Last night  Nights       Price    Charge  By the meter
+    Month   2026-04-01   2026-05-31      61  2 x 589.00  1,178.00  9.50 m at 62.00
+    Week    2026-06-01   2026-06-14      14  2 x 185.00    370.00
+    Night   2026-06-15   2026-06-19       5   5 x 33.73    168.65  9.50 m at 3.55
+    Month   2026-06-20   2026-07-19      30  1 x 713.00    713.00  11.50 m at 62.00
+    Night   2026-07-20   2026-07-21       2   2 x 39.76     79.52  11.20 m at 3.55
+
+A stay is charged on the longest boat of the nights that it's used for, while `min_length` and `max_length` go by the boat's real length. A perk is charged on the boat for the night of its `used_on`, counting a change on that date. So lifting out the old boat on the day of a change needs a flat `price`.
+
+No payment may be above 1,000,000,000,000.00. Each tariff is checked for the longest boat of the contract's nights, even if it would never be used.
 
 [NOTES.md](NOTES.md) has the finer rules.
 
@@ -55,6 +96,7 @@ It's the package in src/berth, which only computes on what it's given. To use it
 |-|-|
 | `Schedule(contract, tariffs)` | Reprices the whole year once, or fails with a `ContractError` |
 | `schedule.quote(leaving)` | Returns the stays, the perk charges and the refund, or fails with a `Refusal`. Its `missing_tariffs_from` is the date in the statement's note, if there is one |
+| `quote.mix.stays`, `schedule.perks` | Each stay and each perk has its `price`, which is one payment, and its `charged_length`, which is none for a flat price. The perks are in the contract's order, whatever their standing |
 | `schedule.statement(leaving)` | Writes that quote out as text |
 | `schedule.comparison(leaving, dates)` | Writes a table of the refunds for other dates |
 | `schedule.dates_around(leaving)`, `schedule.leaving_dates()` | Return dates to compare with. Those from `dates_around` aren't sorted, and may repeat or include `leaving` |

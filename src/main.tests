@@ -677,3 +677,23 @@ test "a perk that's too large for its boat exits with 2, on one line" with scena
     expect leave("2026-04-05").stderr.lines().size == 1
   })
 }
+
+const readme: [u8] = embed "../README.md"
+const meter_tariffs_json: [u8] = embed "../examples/tariffs_by_the_meter.json"
+
+fn is_shown_in_readme(block: Str) -> Bool {
+  readme.contains("\n\n{block.lines().map(line => "    {line}\n").join("")}\n")
+}
+
+test "the README's price list by the meter runs as shown" with scenarios {
+  command = "examples/contract.json examples/tariffs_by_the_meter.json --leaving 2026-07-22"
+  files = [
+    ("examples/contract.json", contract_json),
+    ("examples/tariffs_by_the_meter.json", meter_tariffs_json),
+  ]
+  scenarios.run(main, autostart: false, files: files, () => {
+    expect is_shown_in_readme(meter_tariffs_json.utf8_lossy())
+    expect is_shown_in_readme("tmp/main {command}")
+    expect is_shown_in_readme(run_command(command).stdout.split_text("\n\n").list()[1])
+  })
+}
