@@ -83,10 +83,7 @@ pub spec fn has_mistake(contract: Contract, tariffs: [Tariff], error: ContractEr
     :perk_too_large(name, excess) => any perk in contract.perks {
       perk.name == name and has_excess(perk.rate(), boat_on(contract, perk.used_on), excess)
     }
-    :tariff_too_large(name, excess) => any tariff in tariffs {
-      tariff.name == name
-        and any night in contract.nights() { has_excess(tariff.rate(), night.boat_length, excess) }
-    }
+    :tariff_too_large(name, excess) => is_too_large(name, excess, tariffs, contract.nights())
   }
 }
 

@@ -58,6 +58,7 @@ pub proof fn no_warning_means_nothing_is_lost(
   paid_nights_have_tariffs(schedule.mixes[priced], priced, schedule.tariffs, schedule.nights)
 
   // Without the steps from here on, the search takes far longer.
+  prove schedule.perks == fuller.perks
   prove time.days_between(schedule.contract.starts, unpriced) == priced
   prove every tariff in fuller.tariffs {
     schedule.tariffs.has(tariff)

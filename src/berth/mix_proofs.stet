@@ -24,8 +24,8 @@ spec fn no_stay_improves(mixes: [Mix], tariffs: [Tariff], nights: [Night]) -> Bo
   }
 }
 
-// Some stay covers the last night held. It's still permitted if it's cut short there, and the other
-// stays cover the nights before it.
+// Some stay covers the last night held. It's still permitted if it's cut short there, for no more,
+// and the other stays cover the nights before it.
 proof fn no_cover_is_cheaper(
   stays: [Stay],
   held: Int,
@@ -35,13 +35,18 @@ proof fn no_cover_is_cheaper(
 ) {
   require 0 <= held < mixes.size and mixes[0].cost == 0
   require are_consecutive(nights) and no_stay_improves(mixes, tariffs, nights)
+  require are_chargeable(tariffs, nights)
   require covers(stays, held, tariffs, nights)
   claim mixes[held].cost <= stays.sum(stay => stay.price)
   decreases held
 
   if held > 0 and stays.find_where(stay => stay.from < held <= stay.until) is some(at) {
     last = stays[at]
-    prove is_permitted(Stay { ..last, until: held }, tariffs, nights)
+    rate = tariffs[last.tariff].rate()
+    longest = longest_boat(nights, last.from, held)
+    shorter_pays_no_more(rate, longest, longest_boat(nights, last.from, last.until))
+    (price, charged_length) = (price_for(rate, longest), charged_length_for(rate, longest))
+    prove is_permitted(Stay { ..last, price, charged_length, until: held }, tariffs, nights)
     no_cover_is_cheaper(stays.without(at), last.from, tariffs, nights, mixes)
   }
 }

@@ -103,12 +103,20 @@ fn perk_charges_on(leaving: Date, perks: [PricedPerk]) -> Price fails ContractEr
 
 fn perk_charges_left(leaving: Date, later: Date, perks: [PricedPerk]) -> Price {
   proved require owed_for(perks, leaving) <= max_price
+  claim never panics
   claim result == still_owed_for(perks, leaving, later)
 
+  prove still_owed_for(perks, leaving, later) <= owed_for(perks, leaving)
   perks.sum(priced => {
     perk = priced.perk
     if perk.standing(leaving) is :owed and perk.standing(later) is :owed { priced.price } else { 0 }
   })
+}
+
+// Pricing a contract's perks doesn't change what's owed for them.
+proof fn priced_perks_owe_the_same(contract: Contract, perks: [PricedPerk], date: Date) {
+  require are_perks_of(contract, perks)
+  claim owed_for(perks, date) == owed_under(contract, date)
 }
 
 // Nothing is owed before the contract starts, and no more after it ends than on its last night. So

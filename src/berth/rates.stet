@@ -41,6 +41,7 @@ fn rate_of(price: Price?, per_meter: Price?, step: LengthStep?, minimum: LengthL
 
 // The boat's length is rounded up first, and only then raised to the minimum.
 pub spec fn charged_length_for(rate: Rate, boat_length: Meters) -> Meters? {
+  opaque
   :by_the_meter(meter) = rate else return none
   steps = boat_length.units.ceil_div(meter.round_up_to.units)
   max(meter.round_up_to * steps, meter.min_charged_length)
@@ -48,6 +49,7 @@ pub spec fn charged_length_for(rate: Rate, boat_length: Meters) -> Meters? {
 
 // One payment, to the nearest cent, with half a cent going up.
 pub spec fn price_for(rate: Rate, boat_length: Meters) -> Money {
+  opaque
   match rate {
     :flat(price) => price
     :by_the_meter(meter) => {
@@ -68,6 +70,22 @@ pub spec fn has_excess(rate: Rate, boat_length: Meters, excess: Excess) -> Bool 
 
 pub spec fn is_chargeable(rate: Rate, boat_length: Meters) -> Bool {
   not has_excess(rate, boat_length, :payment) and not has_excess(rate, boat_length, :charged_length)
+}
+
+// A shorter boat never pays more, so a rate that can be charged for one boat can be for any other
+// that's no longer.
+pub proof fn shorter_pays_no_more(rate: Rate, shorter: Meters, longer: Meters) {
+  require 0 < shorter <= longer
+  claim 0 <= price_for(rate, shorter) <= price_for(rate, longer)
+  claim if is_chargeable(rate, longer) { is_chargeable(rate, shorter) }
+  claim if charged_length_for(rate, shorter) is some(length) { length >= shorter }
+}
+
+// Stays on one rate that have one charged length can share a line, since they have one price.
+proof fn length_settles_price(rate: Rate, boat_length: Meters, other: Meters) {
+  claim if charged_length_for(rate, boat_length) == charged_length_for(rate, other) {
+    price_for(rate, boat_length) == price_for(rate, other)
+  }
 }
 
 fn Rate.payment(self, boat_length: BoatLength) -> Payment fails Excess {

@@ -77,6 +77,15 @@ pub fn Schedule.new(take contract: Contract, take tariffs: List<Tariff>) -> Sche
   contract.check()
   nights = contract.nights()
   perks = contract.priced_perks(nights)
+  prove every date: Date { owed_for(perks, date) == owed_under(contract, date) } by {
+    priced_perks_owe_the_same(contract, perks, date)
+  }
+
+  // Without this step, the search takes far longer.
+  prove if is_well_formed(contract) {
+    every night in nights { owed_for(perks, night.date) <= max_price }
+  }
+
   check_tariffs(tariffs, nights)
   mixes = cheapest_mixes(tariffs, nights)
   perk_charges = nights.map(night => perk_charges_on(night.date, perks))

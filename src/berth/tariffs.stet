@@ -44,9 +44,20 @@ pub spec fn are_chargeable(tariffs: [Tariff], nights: [Night]) -> Bool {
   }
 }
 
+// A tariff of that name has that excess for the boat of one of the nights.
+pub spec fn is_too_large(name: Str, excess: Excess, tariffs: [Tariff], nights: [Night]) -> Bool {
+  any tariff in tariffs {
+    tariff.name == name
+      and any night in nights { has_excess(tariff.rate(), night.boat_length, excess) }
+  }
+}
+
 fn check_tariffs(tariffs: [Tariff], nights: [Night]) fails ContractError {
   require nights.size > 0
   claim succeeds == are_chargeable(tariffs, nights)
+  claim if fails error {
+    error is :tariff_too_large(name, excess) and is_too_large(name, excess, tariffs, nights)
+  }
 
   longest = nights.max_by(night => night.boat_length) else never
   for tariff in tariffs {
