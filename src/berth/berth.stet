@@ -4,7 +4,7 @@
 pub module
 
 part comparisons, contracts, missing_tariffs, mixes, perks, rates, refunds, runs, statements
-part tariffs, mix_proofs
+part tariffs, mix_proofs, one_boat
 
 must only panic explicitly
 

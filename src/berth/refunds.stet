@@ -13,7 +13,7 @@ pub type Schedule {
   perk_charges: List<Price>,
 }
   claim has_sound_dates(@contract) and are_nights_of(@contract, @nights)
-  claim are_perks_of(@contract, @perks)
+  claim are_perks_of(@contract, @perks) and are_chargeable(@tariffs, @nights)
   claim 1 <= @mixes.size <= @nights.size + 1 <= 367 and are_bounded(@mixes)
   claim every held, mix in @mixes {
     pays_for(mix, held, @tariffs, @nights) and is_cheapest(mix, held, @tariffs, @nights)

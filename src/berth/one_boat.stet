@@ -1,0 +1,147 @@
+// With one boat all year, prices by the meter only save the harbormaster some arithmetic.
+
+part of berth
+
+// The tariffs differ at most in their names and how they're priced.
+pub spec fn has_same_conditions(tariff: Tariff, other: Tariff) -> Bool {
+  tariff.term == other.term
+    and tariff.season == other.season
+    and tariff.min_length == other.min_length
+    and tariff.max_length == other.max_length
+    and tariff.berths == other.berths
+}
+
+// `flat` has the same contract and tariffs, with each payment for that boat given as a flat price.
+pub spec fn is_worked_out(flat: Schedule, published: Schedule, boat_length: Meters) -> Bool {
+  flat.contract == Contract { ..published.contract, perks: flat.contract.perks }
+    and flat.tariffs.size == published.tariffs.size
+    and flat.contract.perks.size == published.contract.perks.size
+    and (every index, tariff in published.tariffs {
+      has_same_conditions(flat.tariffs[index], tariff)
+        and flat.tariffs[index].price is some(price)
+        and price == price_for(tariff.rate(), boat_length)
+    })
+    and every index, perk in published.contract.perks {
+      other = flat.contract.perks[index]
+      other.used_on == perk.used_on
+        and other.earned_on == perk.earned_on
+        and other.price is some(price)
+        and price == price_for(perk.rate(), boat_length)
+    }
+}
+
+// The same dates can be priced either way, and each has the same refund.
+pub proof fn one_boat_refunds_as_flat_prices(
+  published: Schedule,
+  flat: Schedule,
+  boat_length: Meters,
+  leaving: Date,
+) {
+  require has_one_boat(published.nights, boat_length)
+  require is_worked_out(flat, published, boat_length)
+  claim (published.quote(leaving) returns _) == (flat.quote(leaving) returns _)
+  claim if published.quote(leaving) returns first and flat.quote(leaving) returns second {
+    first.refund == second.refund
+  }
+
+  prove are_nights_of(published.contract, flat.nights)
+
+  nights_are_settled(published.contract, published.nights, flat.nights)
+  prove are_alike(published.tariffs, flat.tariffs, boat_length)
+  prove are_alike(flat.tariffs, published.tariffs, boat_length)
+  stays_cost_no_more(published, flat, boat_length)
+  stays_cost_no_more(flat, published, boat_length)
+
+  prove every index, priced in published.perks { priced.price == flat.perks[index].price } by {
+    boat_is_the_nights(published.contract, published.nights, priced.perk.used_on)
+  }
+
+  if published.quote(leaving) returns first and flat.quote(leaving) returns _ {
+    held = first.nights_held
+    prove every later in held..min(flat.mixes.size, flat.nights.size) {
+      published.charges_until(held, later) == flat.charges_until(held, later)
+    } by {
+      perks_owe_the_same(
+        published.perks,
+        flat.perks,
+        flat.nights[held].date,
+        flat.nights[later].date,
+      )
+    }
+  }
+}
+
+pub spec fn has_one_boat(nights: [Night], boat_length: Meters) -> Bool {
+  every night in nights { night.boat_length == boat_length }
+}
+
+// Each tariff has the conditions of the other list's, and the same payment for that boat.
+spec fn are_alike(tariffs: [Tariff], others: [Tariff], boat_length: Meters) -> Bool {
+  tariffs.size == others.size and every index, tariff in tariffs {
+    has_same_conditions(tariff, others[index])
+      and price_for(tariff.rate(), boat_length) == price_for(others[index].rate(), boat_length)
+  }
+}
+
+// Each of the other schedule's mixes can be bought on this one's tariffs, for the same cost.
+proof fn stays_cost_no_more(schedule: Schedule, other: Schedule, boat_length: Meters) {
+  require schedule.nights == other.nights and has_one_boat(schedule.nights, boat_length)
+  require are_alike(schedule.tariffs, other.tariffs, boat_length)
+  claim schedule.mixes.size >= other.mixes.size
+  claim every held, mix in other.mixes { schedule.mixes[held].cost <= mix.cost }
+
+  priced = other.mixes.size - 1
+  paid_nights_have_tariffs(other.mixes[priced], priced, other.tariffs, other.nights)
+  prove schedule.mixes.size >= other.mixes.size
+  prove every held, mix in other.mixes { schedule.mixes[held].cost <= mix.cost } by {
+    prove covers(mix.stays, held, other.tariffs, other.nights)
+    alike_tariffs_save_nothing(
+      schedule.mixes[held],
+      held,
+      schedule.tariffs,
+      mix.stays,
+      other.tariffs,
+      other.nights,
+      boat_length,
+    )
+  }
+}
+
+proof fn alike_tariffs_save_nothing(
+  cheapest: Mix,
+  held: Int,
+  tariffs: [Tariff],
+  stays: [Stay],
+  others: [Tariff],
+  nights: [Night],
+  boat_length: Meters,
+) {
+  require has_one_boat(nights, boat_length) and are_alike(tariffs, others, boat_length)
+  require are_chargeable(tariffs, nights)
+  require is_cheapest(cheapest, held, tariffs, nights) and covers(stays, held, others, nights)
+  claim cheapest.cost <= stays.sum(stay => stay.price)
+
+  prove every stay in stays { longest_boat(nights, stay.from, stay.until) == boat_length }
+
+  remeasured = stays.map(stay => {
+    Stay { ..stay, charged_length: charged_length_for(tariffs[stay.tariff].rate(), boat_length) }
+  })
+
+  prove covers(remeasured, held, tariffs, nights)
+}
+
+proof fn boat_is_the_nights(contract: Contract, nights: [Night], date: Date) {
+  require has_sound_dates(contract) and are_nights_of(contract, nights)
+  require contract.starts <= date < contract.ends()
+  claim boat_on(contract, date) == nights[time.days_between(contract.starts, date)].boat_length
+}
+
+proof fn perks_owe_the_same(perks: [PricedPerk], others: [PricedPerk], leaving: Date, later: Date) {
+  require perks.size == others.size and every index, priced in perks {
+    priced.price == others[index].price
+      and priced.perk.used_on == others[index].perk.used_on
+      and priced.perk.earned_on == others[index].perk.earned_on
+  }
+
+  claim still_owed_for(perks, leaving, later) == still_owed_for(others, leaving, later)
+}
