@@ -17,6 +17,8 @@ pub data Perk {
     price is none or min_charged_length is none, "min_charged_length needs a price_per_meter"
 
 pub fn Perk.rate(self) -> Rate {
+  claim is_as_entered(result, @price, @price_per_meter, @round_up_to, @min_charged_length)
+
   rate_of(@price, @price_per_meter, @round_up_to, @min_charged_length)
 }
 

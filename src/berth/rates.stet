@@ -25,6 +25,26 @@ Excess is Shown {
   }
 }
 
+// The rate has just the fields that were given.
+pub spec fn is_as_entered(
+  rate: Rate,
+  price: Price?,
+  per_meter: Price?,
+  step: LengthStep?,
+  minimum: LengthLimit?,
+) -> Bool {
+  match rate {
+    :flat(flat) => price == flat and per_meter is none and step is none and minimum is none
+    :by_the_meter(meter) => {
+      price is none
+        and per_meter == meter.price_per_meter
+        and (step == meter.round_up_to or (step is none and meter.round_up_to == 0.01))
+        and (minimum == meter.min_charged_length
+          or (minimum is none and meter.min_charged_length == 0))
+    }
+  }
+}
+
 // Gathers the fields that a tariff and a perk have in common.
 fn rate_of(price: Price?, per_meter: Price?, step: LengthStep?, minimum: LengthLimit?) -> Rate {
   require price is not none or per_meter is not none
@@ -94,6 +114,15 @@ fn Rate.payment(self, boat_length: BoatLength) -> Payment fails Excess {
   claim if succeeds { result.price == price_for(self, boat_length) }
   claim if succeeds {
     result.charged_length == charged_length_for(self, boat_length)
+  }
+
+  // Unless it's charged as the minimum, a boat gains less than one step. It never loses any length,
+  // and rounding the payment costs neither side more than half a cent.
+  claim if succeeds and self is :by_the_meter(meter) {
+    result.charged_length is some(length)
+      and length >= max(boat_length, meter.min_charged_length)
+      and (length == meter.min_charged_length or length - boat_length < meter.round_up_to)
+      and -50 < result.price.units * 100 - meter.price_per_meter.units * length.units <= 50
   }
 
   match self {

@@ -34,6 +34,8 @@ pub data Tariff {
 pub Tariff is Json
 
 pub fn Tariff.rate(self) -> Rate {
+  claim is_as_entered(result, @price, @price_per_meter, @round_up_to, @min_charged_length)
+
   rate_of(@price, @price_per_meter, @round_up_to, @min_charged_length)
 }
 
