@@ -101,13 +101,6 @@ pub proof fn shorter_pays_no_more(rate: Rate, shorter: Meters, longer: Meters) {
   claim if charged_length_for(rate, shorter) is some(length) { length >= shorter }
 }
 
-// Stays on one rate that have one charged length can share a line, since they have one price.
-proof fn length_settles_price(rate: Rate, boat_length: Meters, other: Meters) {
-  claim if charged_length_for(rate, boat_length) == charged_length_for(rate, other) {
-    price_for(rate, boat_length) == price_for(rate, other)
-  }
-}
-
 fn Rate.payment(self, boat_length: BoatLength) -> Payment fails Excess {
   claim succeeds == is_chargeable(self, boat_length)
   claim if fails excess { has_excess(self, boat_length, excess) }

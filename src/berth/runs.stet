@@ -67,6 +67,11 @@ fn Schedule.runs(self, mix: Mix, held: Size) -> List<Run> {
     invariant every run in runs { run.count <= index and 0 <= run.charge <= max_price * index }
     invariant runs.sum(run => run.charge) == mix.stays[..index].sum(earlier => earlier.price)
 
+    // Without this step, the search takes far longer.
+    prove every run in runs { is_run_of(run, mix.stays[..index + 1], @tariffs) } by {
+      later_stay_is_no_part(run, mix.stays, index, @tariffs)
+    }
+
     if edit runs.last() is some(run)
         and run.tariff == stay.tariff
         and run.charged_length == stay.charged_length {
@@ -85,4 +90,10 @@ fn Schedule.runs(self, mix: Mix, held: Size) -> List<Run> {
   }
 
   runs
+}
+
+proof fn later_stay_is_no_part(run: Run, stays: [Stay], index: Int, tariffs: [Tariff]) {
+  require 0 <= index < stays.size and run.until <= stays[index].from
+  require is_run_of(run, stays[..index], tariffs)
+  claim is_run_of(run, stays[..index + 1], tariffs)
 }
