@@ -75,6 +75,15 @@ fn Schedule.runs(self, mix: Mix, held: Size) -> List<Run> {
     if edit runs.last() is some(run)
         and run.tariff == stay.tariff
         and run.charged_length == stay.charged_length {
+      // Without these steps, the search takes far longer.
+      prove run.price == stay.price by {
+        last = mix.stays[index - 1]
+        prove last.tariff == run.tariff and last.price == run.price
+        prove last.charged_length == run.charged_length
+        length_settles_price(last, stay, @tariffs, @nights)
+      }
+
+      proof next_stay_joins(run, mix.stays, index, @tariffs)
       run = Run { ..run, until: stay.until, count: run.count + 1, charge: run.charge + stay.price }
     } else {
       runs.push(Run {
@@ -96,4 +105,23 @@ proof fn later_stay_is_no_part(run: Run, stays: [Stay], index: Int, tariffs: [Ta
   require 0 <= index < stays.size and run.until <= stays[index].from
   require is_run_of(run, stays[..index], tariffs)
   claim is_run_of(run, stays[..index + 1], tariffs)
+}
+
+proof fn length_settles_price(stay: Stay, other: Stay, tariffs: [Tariff], nights: [Night]) {
+  require is_permitted(stay, tariffs, nights) and is_permitted(other, tariffs, nights)
+  require stay.tariff == other.tariff and stay.charged_length == other.charged_length
+  claim stay.price == other.price
+}
+
+proof fn next_stay_joins(run: Run, stays: [Stay], index: Int, tariffs: [Tariff]) {
+  require 0 <= index < stays.size <= 366 and is_run_of(run, stays[..index], tariffs)
+  require run.until == stays[index].from < stays[index].until
+  require every earlier in stays[..index] { earlier.from < earlier.until <= run.until }
+  require run.tariff == stays[index].tariff and run.price == stays[index].price
+  require run.charged_length == stays[index].charged_length
+  claim is_run_of(
+    Run { ..run, until: stays[index].until, count: run.count + 1, charge: run.charge + run.price },
+    stays[..index + 1],
+    tariffs,
+  )
 }
