@@ -1,7 +1,7 @@
 # Notes
 
 ## Open questions about the spec
-None.
+- Is it right that part of a leaving fee can be waived? The fee falls each night, while a week, a month or a season that's been begun costs no more. Charging it in full would then give a larger refund for leaving later, which SPEC.md forbids (rule 5). So the statement shows the whole fee, and waives whatever staying on would have saved, as it does for a perk. With 10% of 4,800.00 from 1 April 2026 and months at 590.00, an owner who leaves on 20 July has a fee of 335.34, and 15.78 is waived to match 1 August. A harbormaster who takes the whole fee off by hand gets a smaller refund on such dates.
 
 ## Rules that must always hold
 1. Every night that I held the berth is paid for, once, and no other night is.
@@ -15,6 +15,7 @@ None.
 9. If my statement says only that it matches leaving on another date, that date's refund is the same.
 10. Each of my stays by the meter pays for the longest boat that it covers, and rule 3 holds at those prices.
 11. With one boat all year, every refund is what it would be if each payment had been worked out by hand and entered as a flat price.
+12. The leaving fee on my statement is right to the cent, whatever the annual price.
 
 ## Other rules
 - The night of the leaving date isn't held, so leaving on the first day costs no nights.
@@ -31,11 +32,13 @@ None.
 - A perk by the meter is charged on the boat for the night of its `used_on`, counting a change on that date.
 - Stays that follow each other share a line just when they have the same tariff and the same charged length, if any. A table has the column "By the meter" just when one of its own lines is priced that way, and a perk fills it whatever its standing.
 - Berth names that differ only in the case of the letters A to Z are the same berth, in the contract, its changes and the tariffs. Any other difference makes another berth. Names are printed as they were typed.
-- A perk's charge vanishes on the day that it's earned. So an owner is never charged more than they would be for staying on until any later date that can be priced, and the difference is waived.
+- The leaving fee is a charge beside the stays and the perks, so the annual price caps all three together. Its line always has the whole fee for the leaving date, and any waiver comes on the next line.
+- A perk's charge vanishes on the day that it's earned, and the leaving fee falls each night. So an owner is never charged more than they would be for staying on until any later date that can be priced, with that date's fee, and the difference is waived.
 - Staying on is priced by the tariffs and changes that are listed, even for nights that were never held. So leaving out a later tariff can lose a waiver, and a change that's dated after leaving can raise or lower the refund.
-- A statement ends with a note exactly when its refund would be larger if the contract's first night that has no tariff, and all those after it, were free. The note names that night. It changes no figure and no exit code, and a comparison's lines get none.
+- A statement ends with a note exactly when its refund would be larger if the contract's first night that has no tariff, and all those after it, were free. Staying on through free nights lowers the leaving fee too, so a contract with no perks can get one. The note names that night. It changes no figure and no exit code, and a comparison's lines get none.
 - A perk is charged if it was used on or before the leaving date. One that's dated later is shown as not used by then, and makes no difference to the refund. So a waiver matches leaving on a later date without any perk that's used meanwhile, and that date's own refund may be smaller. Just where it differs, the waiver's line ends "without later perks".
 - A perk's `earned_on` may be any date. If it's after the contract's last night, no early leaver earns the perk.
+- A `leaving_fee_percent` of null is the same as leaving it out.
 - Changes and the uses of perks have to be dated within the contract's year, and no two changes may share a date.
 - No price may be above 1,000,000,000,000.00, and nor may the perks that are owed on any one date, so that totals can't overflow.
 - That limit is also on each perk's payment, even if it's never owed, and on each tariff's for the longest boat of the contract's nights, even if it's never used. A boat that's replaced on the first night isn't one of those.
