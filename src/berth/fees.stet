@@ -1,0 +1,23 @@
+// The fee for leaving early, which is a percentage of the part of the year that's given up.
+
+part of berth
+
+pub type Percent = Decimal(2) where 0 <= it <= 100
+
+// The share of the annual price, to the nearest cent, with half a cent going up.
+pub spec fn fee_for(percent: Percent, annual_price: Price, nights_left: Int, year: Int) -> Money {
+  require 0 <= nights_left <= year and 365 <= year <= 366
+
+  whole = 10_000 * year
+  Money.units((annual_price.units * percent.units * nights_left + whole / 2) / whole)
+}
+
+// `year` is the number of nights in the contract's year.
+fn leaving_fee(percent: Percent, annual_price: Price, nights_left: Size, year: Size) -> Price {
+  require nights_left <= year and 365 <= year <= 366
+  claim result == fee_for(percent, annual_price, nights_left, year)
+
+  // The whole product can pass 64 bits, but `mul_div` keeps it exact, and rounds just once.
+  Money(annual_price).mul_div(percent.units * nights_left, 10_000 * year, :half_up)
+    else panic("a fee is no more than the annual price")
+}
