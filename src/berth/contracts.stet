@@ -10,6 +10,7 @@ pub data Contract {
   boat_length: BoatLength,
   changes: List<Change> = [],
   perks: List<Perk> = [],
+  leaving_fee_percent: Percent? = none,
 } where starts.year < 9999, "the contract would end after the year 9999"
 
 pub Contract is Json

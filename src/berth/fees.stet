@@ -21,3 +21,19 @@ fn leaving_fee(percent: Percent, annual_price: Price, nights_left: Size, year: S
   Money(annual_price).mul_div(percent.units * nights_left, 10_000 * year, :half_up)
     else panic("a fee is no more than the annual price")
 }
+
+// The fee for leaving after `held` nights. A contract that gives no percentage has none to pay.
+pub spec fn Schedule.fee_after(self, held: Int) -> Money {
+  require 0 <= held < @nights.size
+
+  percent = @contract.leaving_fee_percent else return 0
+  fee_for(percent, @contract.annual_price, @nights.size - held, @nights.size)
+}
+
+fn Schedule.leaving_fee(self, held: Size) -> Price {
+  require held < @nights.size
+  claim result == @fee_after(held)
+
+  percent = @contract.leaving_fee_percent else return 0
+  leaving_fee(percent, @contract.annual_price, @nights.size - held, @nights.size)
+}

@@ -17,7 +17,8 @@ pub spec fn Schedule.is_first_unpriced(self, date: Date) -> Bool {
 pub spec fn Schedule.is_lower_if_free(self, held: Int, retained: Money) -> Bool {
   priced = @mixes.size - 1
   0 <= held <= priced and any later in priced..@nights.size {
-    @mixes[priced].cost + still_owed_for(@perks, @nights[held].date, @nights[later].date) < retained
+    perks_left = still_owed_for(@perks, @nights[held].date, @nights[later].date)
+    @mixes[priced].cost + perks_left + @fee_after(later) < retained
   }
 }
 
@@ -30,10 +31,12 @@ fn Schedule.missing_tariffs_from(self, held: Size, retained: Money) -> Date? {
   unpriced = try @nights.get(priced)
   proof paid_nights_have_tariffs(@mixes[priced], priced, @tariffs, @nights)
 
-  // With the nights free, it's cheapest to stay until the last date, and earn all that can be.
-  last_date = @nights[@nights.size - 1].date
-  perks_left = perk_charges_left(@nights[held].date, last_date, @perks)
-  if @mixes[priced].cost + perks_left < retained { unpriced.date } else { none }
+  // With the nights free, it's cheapest to stay until the last date, which earns all that can be
+  // and has the lowest fee.
+  last = @nights.size - 1
+  perks_left = perk_charges_left(@nights[held].date, @nights[last].date, @perks)
+  staying_on = @mixes[priced].cost + perks_left + @leaving_fee(last)
+  if staying_on < retained { unpriced.date } else { none }
 }
 
 // An owner who isn't warned has lost nothing: no tariffs that start on or after the first unpriced

@@ -25,14 +25,17 @@ pub type Schedule {
   claim every held, night in @nights { @perk_charges[held] == owed_for(@perks, night.date) }
 
 // The settlement for an owner who leaves on `leaving`, and so doesn't hold that night. The marina
-// retains the cost of the mix and the perk charges, less anything waived, for which `cap` is the
-// reason. `missing_tariffs_from` is the contract's first night that has no tariff, if the refund
-// would be larger were that night and all those after it free.
+// retains the cost of the mix, the perk charges and the leaving fee, less anything waived, for
+// which `cap` is the reason. The fee is 0 if the contract gives none. `missing_tariffs_from` is the
+// contract's first night that has no tariff, if the refund would be larger were that night and all
+// those after it free.
 pub data Quote {
   leaving: Date,
   nights_held: Size,
+  nights_left: Size,
   mix: Mix,
   perk_charges: Money,
+  leaving_fee: Money,
   waived: Money,
   cap: Cap?,
   retained: Money,
@@ -41,7 +44,7 @@ pub data Quote {
 }
 
 // Staying until a `later_date`, and using no more perks, would cost less than leaving on this one,
-// because a perk would have been earned by then.
+// because a perk would have been earned by then, or the leaving fee would have fallen.
 pub type Cap = annual_price | later_date(Date)
 
 // Why a leaving date has no quote. The cases hold the contract's start, its end, and the first
@@ -121,8 +124,18 @@ pub fn Schedule.quote(self, leaving: Date) -> Quote fails Refusal {
   // Only perks that were used and not earned are charged.
   claim if succeeds { result.perk_charges == owed_for(@perks, leaving) }
 
+  // The leaving fee is for the nights from the leaving date's own to the contract's last.
+  claim if succeeds {
+    result.nights_left == time.days_between(leaving, @contract.ends())
+  }
+
+  claim if succeeds { result.leaving_fee == @fee_after(held) }
+
   // The marina keeps its charges, unless the annual price or the charges for staying on are lower.
-  claim if succeeds { result.mix.cost + result.perk_charges == @charges(held) }
+  claim if succeeds {
+    result.mix.cost + result.perk_charges + result.leaving_fee == @charges(held)
+  }
+
   claim if succeeds { result.retained + result.waived == @charges(held) }
   claim if succeeds { (result.cap is none) == (result.waived == 0) }
   claim if succeeds { @is_lowest_from(held, result.retained) }
@@ -154,8 +167,10 @@ pub fn Schedule.quote(self, leaving: Date) -> Quote fails Refusal {
   Quote {
     leaving,
     nights_held,
+    nights_left: @nights.size - nights_held,
     mix,
     perk_charges,
+    leaving_fee: @leaving_fee(nights_held),
     waived,
     cap,
     retained,
@@ -210,11 +225,13 @@ pub spec fn Schedule.is_lowest_from(self, held: Int, amount: Money) -> Bool {
 pub spec fn Schedule.charges_until(self, held: Int, later: Int) -> Money {
   require 0 <= held <= later < min(@mixes.size, @nights.size)
 
-  @mixes[later].cost + still_owed_for(@perks, @nights[held].date, @nights[later].date)
+  perks_left = still_owed_for(@perks, @nights[held].date, @nights[later].date)
+  @mixes[later].cost + perks_left + @fee_after(later)
 }
 
-// A perk's charge vanishes on the day that it's earned, which could make a later refund larger. So
-// the owner is never charged more than they would be for staying on.
+// A perk's charge vanishes on the day that it's earned, and the leaving fee falls each night.
+// Either could make a later refund larger, so the owner is never charged more than they would be
+// for staying on.
 fn Schedule.capped_charges(self, held: Size) -> (Money, Cap?) {
   require held < @mixes.size and held < @nights.size
   claim @is_lowest_from(held, result.0)
@@ -232,7 +249,8 @@ fn Schedule.capped_charges(self, held: Size) -> (Money, Cap?) {
     invariant every sooner in held..later { lowest <= @charges_until(held, sooner) }
 
     date = @nights[later].date
-    staying_on = @mixes[later].cost + perk_charges_left(@nights[held].date, date, @perks)
+    perks_left = perk_charges_left(@nights[held].date, date, @perks)
+    staying_on = @mixes[later].cost + perks_left + @leaving_fee(later)
     if staying_on < lowest { (lowest, cap) = (staying_on, :later_date(date)) }
   }
 
@@ -241,9 +259,9 @@ fn Schedule.capped_charges(self, held: Size) -> (Money, Cap?) {
 
 fn Schedule.charges(self, held: Size) -> Money {
   require held < @mixes.size and held < @nights.size
-  claim result == @mixes[held].cost + owed_for(@perks, @nights[held].date)
+  claim result == @mixes[held].cost + owed_for(@perks, @nights[held].date) + @fee_after(held)
 
-  @mixes[held].cost + @perk_charges[held]
+  @mixes[held].cost + @perk_charges[held] + @leaving_fee(held)
 }
 
 // Leaving later never produces a larger refund.
@@ -273,7 +291,7 @@ proof fn lowest_never_falls(schedule: Schedule, held: Int, first: Money, more: I
 
 // An owner who is told that a charge was waived to match a later date could check that by asking
 // for that date's quote. Unless another perk is used meanwhile, it has the same refund with nothing
-// waived, and a perk is earned by then.
+// waived, and a perk is earned or the leaving fee is lower by then.
 pub proof fn waiver_matches_its_date(schedule: Schedule, leaving: Date) {
   claim if schedule.quote(leaving) returns first and first.cap is some(:later_date(date)) {
     leaving < date
@@ -281,7 +299,7 @@ pub proof fn waiver_matches_its_date(schedule: Schedule, leaving: Date) {
       and if every perk in schedule.contract.perks { not (leaving < perk.used_on <= date) } {
         second.refund == first.refund
           and second.waived == 0
-          and second.perk_charges < first.perk_charges
+          and (second.perk_charges < first.perk_charges or second.leaving_fee < first.leaving_fee)
       }
   }
 
