@@ -85,6 +85,11 @@ fn Schedule.total_table(self, quote: Quote) -> Text {
     ["Stays", amount(quote.mix.cost)],
     ["Perks", amount(quote.perk_charges)],
   ]
+  if @contract.leaving_fee_percent is some(percent) {
+    left = quote.nights_left.with_noun("night", "nights")
+    rows.push(["Leaving fee, {percent}% for {left} left", amount(quote.leaving_fee)])
+  }
+
   if quote.cap is some(cap) {
     rows.push([@waiver_wording(quote, cap), "-{amount(quote.waived)}"])
   }
