@@ -1,6 +1,6 @@
 // Compares the library with a slow model of the rules, on every date of generated marinas' years.
 
-import ./by_hand { boat_for, flat_perk, flat_tariff, perk_payment, tariff_payment }
+import ./by_hand { boat_for, fee, flat_perk, flat_tariff, perk_payment, tariff_payment }
 import ./marinas { Marina, Metering, TariffPlan, When, month_length }
 
 // Walks through the year, and says for each night whether the tariff may be used.
@@ -75,6 +75,8 @@ fn expect_to_match_the_model(marina: Marina) {
   costs = model_costs(marina, contract)
   days = List.filled_by(costs.size, held => marina.day(held))
   priced = contract.perks.map(perk => (perk, Money(perk_payment(perk, contract).price)))
+  year = marina.night_count()
+  fees = List.filled_by(costs.size, held => fee(contract, year - held, year))
 
   var runs_out: Date? = none
   for held, stays in reverse costs {
@@ -85,7 +87,7 @@ fn expect_to_match_the_model(marina: Marina) {
     // Going backward, `lowest` is what has set the amount that's retained.
     var retained: Money = contract.annual_price, lowest = Cap.annual_price
     for later in reverse held..costs.size {
-      charges = costs[later] + model_perks(used, days[later])
+      charges = costs[later] + model_perks(used, days[later]) + fees[later]
       if charges <= retained and charges < contract.annual_price {
         (retained, lowest) = (charges, :later_date(days[later]))
       }
@@ -95,9 +97,10 @@ fn expect_to_match_the_model(marina: Marina) {
 
     quote = schedule.quote(leaving)
     expect quote.mix.cost == stays and quote.perk_charges == perks
+    expect quote.nights_left == year - held and quote.leaving_fee == fees[held]
     expect quote.refund == contract.annual_price - retained
-    expect quote.waived == stays + perks - retained
-    expect quote.cap == if stays + perks > retained { some(lowest) } else { none }
+    expect quote.waived == stays + perks + fees[held] - retained
+    expect quote.cap == if stays + perks + fees[held] > retained { some(lowest) } else { none }
   }
 
   expect schedule.refund_runs_out() == runs_out
@@ -144,6 +147,7 @@ test "years that start at the calendar's edges match the model" {
       (70, :anytime(200), :before_end(-1), none),
       (5, :before_end(0), none, metering),
     ],
+    leaving_fee_percent: each(none, some(12.5)),
   })
 }
 
@@ -196,6 +200,19 @@ test "a perk changes no quote for a date before it was used" (
   for leaving in so_far.leaving_dates().filter(date => date < nights[1]) {
     on_the_day = so_far.quote(leaving) catch :no_tariff(_) { break }
     expect with_next.quote(leaving) == on_the_day
+  }
+}
+
+test "a leaving fee never raises a refund, or lowers it by more than the fee" (
+  marina: Marina,
+  percent: Percent,
+) {
+  without = Marina { ..marina, leaving_fee_percent: none }.schedule()
+  with_fee = Marina { ..marina, leaving_fee_percent: percent }.schedule()
+  for leaving in without.leaving_dates() {
+    expect refusal(with_fee, leaving) == refusal(without, leaving)
+    quote = with_fee.quote(leaving) catch :no_tariff(_) { continue }
+    expect 0 <= without.quote(leaving).refund - quote.refund <= quote.leaving_fee
   }
 }
 

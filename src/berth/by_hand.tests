@@ -49,3 +49,11 @@ pub fn flat_perk(perk: Perk, contract: Contract) -> Perk {
   price = perk_payment(perk, contract).price
   Perk { ..perk, price, price_per_meter: none, round_up_to: none, min_charged_length: none }
 }
+
+// The fee for giving up `nights_left` of the `year`'s nights.
+pub fn fee(contract: Contract, nights_left: Int, year: Int) -> Money {
+  percent = contract.leaving_fee_percent else return 0
+  product = i128(contract.annual_price.units) * percent.units * nights_left
+  divisor = i128(year) * 100 * 100
+  Money.units(Int(product / divisor) + if product % divisor * 2 >= divisor { 1 } else { 0 })
+}

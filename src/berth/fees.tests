@@ -1,3 +1,4 @@
+import ./by_hand { fee }
 import ./samples { contract, date, lift, season, tariff }
 
 test "a fee is a percentage of the part of the year that's left" {
@@ -19,6 +20,14 @@ test "a fee is exact for the highest annual price" {
   expect leaving_fee(49.99, max_price, 362, 365) == 495_791_232_876.71
   expect leaving_fee(100, max_price, 366, 366) == max_price
   expect leaving_fee(100, 999_999_999_999.99, 183, 366) == 500_000_000_000
+}
+
+test "a fee matches the one that's worked out by hand" (percent: Percent, price: Price) {
+  agreed = Contract { ..contract("2026-01-01", price), leaving_fee_percent: percent }
+  year = each(365, 366)
+  for left in 1..=year {
+    expect leaving_fee(percent, price, left, year) == fee(agreed, left, year)
+  }
 }
 
 // A contract for 2026 at 3,650, so that a fee of 10% is 1.00 for each night that's left.

@@ -2,7 +2,7 @@
 // that it shares no mistake with the library's.
 
 import time { Date }
-import ./berth { Change, Contract, Meters, Money, Perk, Schedule, Season, Tariff, Term }
+import ./berth { Change, Contract, Meters, Money, Percent, Perk, Schedule, Season, Tariff, Term }
 
 pub type Offset = Int where -10 <= it < 50
 pub type FarOffset = Int where -400 <= it <= 800
@@ -53,7 +53,7 @@ pub data TariffPlan {
 }
 
 // A rack rate is a nightly tariff for everyone. Without one, there may be nights with no tariff.
-// Without an annual price, it's more than any charges can come to.
+// Without an annual price, it's more than any stays and perks can come to.
 pub data Marina {
   starts: (Year, Month, Day),
   unit: Unit,
@@ -62,6 +62,7 @@ pub data Marina {
   tariffs: [TariffPlan; 5],
   changes: [(When, Quay, Length)?; 3],
   perks: [(Amount, When, When?, Metering?)?; 3],
+  leaving_fee_percent: Percent?,
 }
 
 // A month of 13 is the next year's January.
@@ -158,6 +159,7 @@ pub fn Marina.contract(self) -> Contract {
     annual_price: @money(@annual_price.map(price => Int(price)) else 200_000),
     berth: "east",
     boat_length: 10,
+    leaving_fee_percent: @leaving_fee_percent,
   }
 
   for planned in @changes {

@@ -1,4 +1,4 @@
-import ./by_hand { Worked, boat_for, perk_payment, tariff_payment }
+import ./by_hand { Worked, boat_for, fee, perk_payment, tariff_payment }
 import ./marinas { Amount, Marina, When }
 import ./printed { money, rows, signed_money }
 import ./samples { change, contract, date, lift, tariff, tariff_by_the_meter }
@@ -188,11 +188,28 @@ fn read_waiver(wording: Str, schedule: Schedule, quote: Quote, later: Date) {
   expect without_later_perks.quote(later).refund == quote.refund
 }
 
+// Checks that the line has the contract's percentage and the nights left, and returns its fee.
+fn read_fee(line: [Text], agreed: Contract, leaving: Date) -> Money {
+  left = time.days_between(leaving, agreed.ends())
+  nights = if left == 1 { "night" } else { "nights" }
+  (percent, rest) = line[0].trim_prefix("Leaving fee, ").cut('%')
+  expect agreed.leaving_fee_percent?.units == money(percent).units
+  expect rest == " for {left} {nights} left"
+  expect money(line[1]) == fee(agreed, left, time.days_between(agreed.starts, agreed.ends()))
+  money(line[1])
+}
+
 // Checks that the totals lead from the lines' charges to the quote's refund.
 fn read_totals(printed: Str, stays: Money, perks: Money, schedule: Schedule, quote: Quote) {
   prepaid = schedule.contract.annual_price
   var lines = rows(printed), waived: Money = 0
   expect lines.all(line => line.size == 2)
+  charged_fee: Money = if schedule.contract.leaving_fee_percent is none {
+    0
+  } else {
+    read_fee(lines.remove(2), schedule.contract, quote.leaving)
+  }
+
   if quote.cap is some(cap) {
     waiver = lines.remove(2)
     waived = -signed_money(waiver[1])
@@ -203,7 +220,7 @@ fn read_totals(printed: Str, stays: Money, perks: Money, schedule: Schedule, quo
     }
   }
 
-  retained = stays + perks - waived
+  retained = stays + perks + charged_fee - waived
   expect lines.map(line => line[0]) == ["Stays", "Perks", "Retained", "Prepaid", "Refund"]
   expect lines.map(line => money(line[1])) == [stays, perks, retained, prepaid, prepaid - retained]
   expect prepaid - retained == quote.refund
