@@ -36,6 +36,7 @@ save("earning.json", {
     "changes": [{**change, "berth": change["berth"].lower()} for change in contract["changes"]],
     "perks": [{**perk, "earned_on": days[-1]} for perk in contract["perks"]],
 })
+save("fee.json", {**contract, "leaving_fee_percent": 99.99})
 terms = [("nightly", 40), ("weekly", 200), ("monthly", 600), ("seasonal", 9000)]
 save("many.json", [tariff(term, price + extra) for extra in range(500) for term, price in terms])
 save("short.json", [{**tariff("monthly", 600), "season": {"first_night": days[0], "last_night": days[-32]}}])
@@ -68,6 +69,13 @@ expect_line '^Refund +999,999,982,800\.00$'
 "$PROGRAM" contract.json costly.json --leaving 2028-12-31 --all-dates > out
 expect_line '^Stays +365,000,000,000,000\.00$'
 expect_line '^Refund +0\.00$'
+
+# The fee falls by more each night than a month costs, so it's waived to match the last date, which
+# has twelve months, the first day's 28 perks and a fee of 2,731,967,213.11.
+"$PROGRAM" fee.json many.json --leaving 2028-01-01 --all-dates > out
+expect_line '^Leaving fee, 99\.99% for 366 nights left +999,900,000,000\.00$'
+expect_line '^Waived, to match leaving on 2028-12-31 without later perks '
+expect_line '^Retained +2,731,974,441\.11$'
 
 # December has no tariff, and staying through it would have earned every perk.
 "$PROGRAM" earning.json short.json --leaving 2028-12-01 --all-dates > out
