@@ -6,6 +6,8 @@ pub type Percent = Decimal(2) where 0 <= it <= 100
 
 // The share of the annual price, to the nearest cent, with half a cent going up.
 pub spec fn fee_for(percent: Percent, annual_price: Price, nights_left: Int, year: Int) -> Money {
+  opaque
+
   require 0 <= nights_left <= year and 365 <= year <= 366
 
   whole = 10_000 * year
@@ -16,6 +18,11 @@ pub spec fn fee_for(percent: Percent, annual_price: Price, nights_left: Int, yea
 fn leaving_fee(percent: Percent, annual_price: Price, nights_left: Size, year: Size) -> Price {
   require nights_left <= year and 365 <= year <= 366
   claim result == fee_for(percent, annual_price, nights_left, year)
+
+  // Rounding costs neither side more than half a cent, and the fee is within the annual price.
+  spec excess = result.units * 10_000 * year - annual_price.units * percent.units * nights_left
+  claim -5_000 * year < excess <= 5_000 * year
+  claim result <= annual_price
 
   // The whole product can pass 64 bits, but `mul_div` keeps it exact, and rounds just once.
   Money(annual_price).mul_div(percent.units * nights_left, 10_000 * year, :half_up)
@@ -36,4 +43,9 @@ fn Schedule.leaving_fee(self, held: Size) -> Price {
 
   percent = @contract.leaving_fee_percent else return 0
   leaving_fee(percent, @contract.annual_price, @nights.size - held, @nights.size)
+}
+
+pub proof fn later_fee_is_no_higher(schedule: Schedule, held: Int, later: Int) {
+  require 0 <= held <= later < schedule.nights.size
+  claim 0 <= schedule.fee_after(later) <= schedule.fee_after(held)
 }

@@ -34,7 +34,15 @@ fn Schedule.missing_tariffs_from(self, held: Size, retained: Money) -> Date? {
   // With the nights free, it's cheapest to stay until the last date, which earns all that can be
   // and has the lowest fee.
   last = @nights.size - 1
+  prove every later in priced..@nights.size { @fee_after(last) <= @fee_after(later) } by {
+    later_fee_is_no_higher(self, later, last)
+  }
+
   perks_left = perk_charges_left(@nights[held].date, @nights[last].date, @perks)
+  prove every later in priced..@nights.size {
+    perks_left <= still_owed_for(@perks, @nights[held].date, @nights[later].date)
+  }
+
   staying_on = @mixes[priced].cost + perks_left + @leaving_fee(last)
   if staying_on < retained { unpriced.date } else { none }
 }
@@ -62,6 +70,10 @@ pub proof fn no_warning_means_nothing_is_lost(
 
   // Without the steps from here on, the search takes far longer.
   prove schedule.perks == fuller.perks
+  prove every later in 0..schedule.nights.size {
+    schedule.fee_after(later) == fuller.fee_after(later)
+  }
+
   prove time.days_between(schedule.contract.starts, unpriced) == priced
   prove every tariff in fuller.tariffs {
     schedule.tariffs.has(tariff)
