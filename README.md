@@ -1,6 +1,6 @@
 # Leaving a Berth Early
 
-A library, and a small command, that refund an abandoned annual marina contract. The nights that were held are repriced as the cheapest permitted mix of seasonal, monthly, weekly and nightly stays, perks that weren't earned are charged, and the rest of the annual price goes back to the owner.
+A library, and a small command, that refund an abandoned annual marina contract. The nights that were held are repriced as the cheapest permitted mix of seasonal, monthly, weekly and nightly stays, perks that weren't earned and any fee for leaving are charged, and the rest of the annual price goes back to the owner.
 
 ## The command
 Build it with `stet build`, and then run:
@@ -27,7 +27,7 @@ It lists the stays and the perks, and ends with:
 
 Those dates are a day, a week and a month either side, and the day that the refund runs out. To choose your own, add `--compare DATE` for each, or `--all-dates`. The command exits with 1 if the leaving date can't be priced, 2 for a mistake in the options or the files, and 3 if its output was lost, or the usual 141 if it was piped to a program that stopped reading.
 
-An owner who leaves shortly before earning a perk pays no more than they would for staying on to earn it, which takes tariffs for those later nights. If the lack of them could have lowered the refund, the totals are followed by:
+An owner pays no more than they would for staying on, to earn a perk or to lower a leaving fee. Working that out takes tariffs for those later nights. If the lack of them could have lowered the refund, the totals are followed by:
 
     Note: the refund could be larger if the nights from 2026-10-01 had tariffs.
 
@@ -36,7 +36,7 @@ Both are JSON, as in examples/. Dates are written as 2026-08-14. Prices and leng
 
 | Record | Fields | Optional fields |
 |-|-|-|
-| The contract | `starts`, `annual_price`, `berth`, `boat_length` | `changes`, `perks` |
+| The contract | `starts`, `annual_price`, `berth`, `boat_length` | `changes`, `perks`, `leaving_fee_percent` |
 | A change | `on`, and the `berth` and `boat_length` from that night | |
 | A perk | `name`, `price` or `price_per_meter`, `used_on` | `earned_on`, the first leaving date on which it's free. Without it, any early leaver pays |
 | A tariff | `name`, `price` or `price_per_meter`, `term` (`nightly`, `weekly`, `monthly` or `seasonal`), `season` (`first_night` and `last_night`) | `min_length` and `max_length`, both inclusive and at least 0, and `berths`, if it's only for some |
@@ -87,6 +87,21 @@ A stay is charged on the longest boat of the nights that it's used for, while `m
 
 No payment may be above 1,000,000,000,000.00. Each tariff is checked for the longest boat of the contract's nights, even if it would never be used.
 
+### A fee for leaving early
+A contract may give `leaving_fee_percent`, from 0 to 100, with at most two decimal places. The fee is that percentage of the annual price, times the nights left, divided by the 365 or 366 nights of the contract's year. The nights left run from the leaving date's own to the contract's last. It's rounded once, to the nearest cent, with half a cent going up.
+
+The fee is charged beside the stays and the perks, on every date, and the marina still keeps no more than the annual price. Whenever the field is given, even as 0, the totals have a line for it. With `"leaving_fee_percent": 10` in the example contract, leaving on 2026-08-14 gives:
+
+    Stays                                    3,160.00
+    Perks                                      260.00
+    Leaving fee, 10.00% for 230 nights left    302.47
+    Waived, to match leaving on 2026-08-20      -7.89
+    Retained                                 3,714.58
+    Prepaid                                  4,800.00
+    Refund                                   1,085.42
+
+The fee falls each night, and this owner's last month is paid for until 20 August. Leaving later must never refund more, so what they'd save by staying until then is waived. On a seasonal tariff, that can be most of the fee.
+
 [NOTES.md](NOTES.md) has the finer rules.
 
 ## The library
@@ -95,7 +110,8 @@ It's the package in src/berth, which only computes on what it's given. To use it
 | Call | What it does |
 |-|-|
 | `Schedule(contract, tariffs)` | Reprices the whole year once, or fails with a `ContractError` |
-| `schedule.quote(leaving)` | Returns the stays, the perk charges and the refund, or fails with a `Refusal`. Its `missing_tariffs_from` is the date in the statement's note, if there is one |
+| `schedule.quote(leaving)` | Returns the stays, the perk charges, the leaving fee and the refund, or fails with a `Refusal`. Its `missing_tariffs_from` is the date in the statement's note, if there is one |
+| `quote.leaving_fee`, `quote.nights_left` | The whole fee, before any waiver, and the nights that it's for. It's 0 if the contract gives no percentage |
 | `quote.mix.stays`, `schedule.perks` | Each stay and each perk has its `price`, which is one payment, and its `charged_length`, which is none for a flat price. The perks are in the contract's order, whatever their standing |
 | `schedule.statement(leaving)` | Writes that quote out as text |
 | `schedule.comparison(leaving, dates)` | Writes a table of the refunds for other dates |
@@ -110,11 +126,12 @@ For every contract, list of tariffs and leaving date, these hold of the quote:
 - From any date, a number of whole months in a row reaches at least the same day that many months on, or that month's last day if it has no such day.
 - No permitted stays within the contract's year cover those nights for less, even if they overlap or run past the leaving date.
 - The perk charges are the payments of just the perks that had been used and not earned. Each perk's payment and charged length are for the boat on the night of its `used_on`.
-- The marina retains the lowest of the annual price, the stays and perks for this date, and the cost of staying on until any later date that can be priced. Staying on costs that date's stays, and those of the leaving date's perks that still wouldn't be earned. What's retained is at least the cost of the stays, unless they cost more than the annual price.
+- The leaving fee is the one described above, to the cent, for every annual price and percentage that's accepted, and is 0 without a percentage. It's within half a cent of the exact share, never above the annual price, and never higher for a later date.
+- The marina retains the lowest of the annual price, the stays, perks and leaving fee for this date, and the cost of staying on until any later date that can be priced. Staying on costs that date's stays and leaving fee, and those of the leaving date's perks that still wouldn't be earned. What's retained is at least the cost of the stays, unless they cost more than the annual price.
 - The total retained is never negative or above the annual price, and the refund is exactly the rest.
 - Of two dates that can be priced, the later never has a larger refund. That's for the same contract and tariffs, and listing another change or tariff can alter a waiver.
 - If every night's boat has the same length, giving each payment as a flat price changes no date's refund, nor which dates can be priced.
-- A waiver names the annual price if that's what is retained. Otherwise it names the first later date until which staying on would cost what is retained. Unless another perk is used by then, that date's own quote has the same refund, less to pay for perks, and nothing waived.
+- A waiver names the annual price if that's what is retained. Otherwise it names the first later date until which staying on would cost what is retained. Unless another perk is used by then, that date's own quote has the same refund, less to pay for perks or a lower leaving fee, and nothing waived.
 - `missing_tariffs_from` is set exactly when staying on would cost less than what is retained, if the first night with no tariff and all those after it were free. It names that night. If it isn't set, no tariffs that start on or after that night could be added to raise the refund.
 - A date is refused exactly when it's outside the contract's year, or a night that was held has no tariff. The refusal says which, and names the first such night.
 
@@ -130,12 +147,13 @@ These hold of the library's other calls:
 The proofs begin with a `Contract` and `Tariff`s that have already been read, and apart from a waiver's words, they stop before anything is turned into text. They take the calendar from Stet's `time` module.
 
 ## What's checked at run time
-As each record is read or built: that prices are from 0 to the limit, that a tariff or a perk has just one kind of price, and only has `round_up_to` or `min_charged_length` if that's by the meter, that a boat's length and `round_up_to` are above 0, that `min_charged_length` and a tariff's limits on length aren't negative, that a season's dates and a tariff's lengths are in order, and that a contract starts before the year 9999. Reading a record that breaks one of these fails, but building one in code panics, so check your own users' input first.
+As each record is read or built: that prices are from 0 to the limit, that `leaving_fee_percent` is from 0 to 100, that a tariff or a perk has just one kind of price, and only has `round_up_to` or `min_charged_length` if that's by the meter, that a boat's length and `round_up_to` are above 0, that `min_charged_length` and a tariff's limits on length aren't negative, that a season's dates and a tariff's lengths are in order, and that a contract starts before the year 9999. Reading a record that breaks one of these fails, but building one in code panics, so check your own users' input first.
 
 ## What's only tested
-- The rest of the printed text, including its figures, each perk's line and the column "By the meter". Statements and comparisons for generated marinas are read back, to check that they list each held night once, show the payments and charged lengths that are worked out by hand, add up to their totals, word a waiver truly, with "without later perks" where its date's own refund differs, and show each date's own refund and difference. The layout and the wording of errors are only checked on fixed examples.
-- That the claims mean what NOTES.md says. A separate, slow model checks the charges, refund, waiver and refusal for every date of a generated marina's year, and the date on which the refund runs out. Those years include plain and leap Februaries, seasons and perks that reach outside the contract, and both kinds of price.
+- The rest of the printed text, including its figures, each perk's line, the leaving fee's line and the column "By the meter". Statements and comparisons for generated marinas are read back, to check that they list each held night once, show the payments, charged lengths and leaving fee that are worked out by hand, add up to their totals, word a waiver truly, with "without later perks" where its date's own refund differs, and show each date's own refund and difference. The layout and the wording of errors are only checked on fixed examples.
+- That the claims mean what NOTES.md says. A separate, slow model checks the charges, refund, waiver and refusal for every date of a generated marina's year, and the date on which the refund runs out. Those years include plain and leap Februaries, seasons and perks that reach outside the contract, both kinds of price, and contracts with and without a leaving fee.
 - That a statement has its note exactly when a free tariff from that night on really gives a larger refund, on generated marinas.
 - That listing one more perk changes no quote for a date before it was used, on generated marinas.
+- That a leaving fee never raises a refund, or lowers it by more than the fee, on generated marinas.
 - Which dates `dates_around` picks, on generated marinas.
-- On fixed examples: which mix is shown when several cost the same, the price list that's shown above, reading the options and the files, and the exit codes 1, 2 and 3.
+- On fixed examples: which mix is shown when several cost the same, the price list and the leaving fee that are shown above, that a contract without a fee prints what it did before there were fees, reading the options and the files, and the exit codes 1, 2 and 3.

@@ -946,3 +946,10 @@ test "the README's price list by the meter runs as shown" with scenarios {
     expect is_shown_in_readme(run_command(command).stdout.split_text("\n\n").list()[1])
   })
 }
+
+test "the README's leaving fee runs as shown" with scenarios {
+  with_examples(() => {
+    write_file("contract", contract_json.replace(`"perks"`, `"leaving_fee_percent": 10, "perks"`))
+    expect is_shown_in_readme(leave("2026-08-14").stdout.split_text("\n\n").list()[3])
+  })
+}
