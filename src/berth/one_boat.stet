@@ -61,6 +61,8 @@ pub proof fn one_boat_refunds_as_flat_prices(
     prove every later in held..min(flat.mixes.size, flat.nights.size) {
       published.charges_until(held, later) == flat.charges_until(held, later)
     } by {
+      // Without this step, the search takes far longer.
+      prove published.fee_after(later) == flat.fee_after(later)
       perks_owe_the_same(
         published.perks,
         flat.perks,
