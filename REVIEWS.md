@@ -1,0 +1,24 @@
+# Reviews
+
+## 2027-01-07, after the leaving fee
+No bug was found.
+
+### What was tried
+- 2,000 random marinas through the built command, against a model that was written for this review from README.md and NOTES.md. They had leap years, changes, both kinds of price, perks, fees and gaps in the tariffs. Every date's refund matched. So did the stays' cost, the fee's line, the totals and the note, on three statements for each.
+- 40 spellings of `leaving_fee_percent`, such as 100.01, 10.005, -0, 1e1 and 1e400, and annual prices from 0 to past the limit. Each was read exactly, or exited with 2 and named the field, unless it wasn't JSON.
+- Files that were empty, cut short, doubled, in UTF-16, swapped, linked or piped, and fields that were repeated, unknown or null. Names with line breaks and escape codes, dates at the edges of the year and the calendar, and a closed output.
+- The inputs of test/large.sh, where the one with a fee takes about 4 s, and the fee from a caller in another project.
+
+### For the owner to decide
+README.md or NOTES.md describes each of these, so none is counted as a bug. But each moves real money. Unless it says otherwise, a case has a contract of 4,800.00 from 2026-04-01 for a 9.5 m boat in berth A7, nights at 34.00 all year, and a season at 2,000.00 from 1 April to 30 September that's only for A7. Leaving on 30 September then refunds 2,800.00.
+
+1. **Part of the leaving fee is waived.** With a fee of 10%, leaving on 1 June shows a fee of 399.78, waives 160.44 and refunds 2,560.66. A harbormaster who takes the whole fee off by hand gets 2,400.22. The waiver is what keeps SPEC.md's rule that leaving later never refunds more. This is the open question in NOTES.md.
+2. **A change that never happened alters the refund.** In case 1, list a move to B1 on 10 June, nine days after the owner left. The refund falls by 148.61 to 2,412.05, and the statement doesn't mention the move. With a fee, this no longer takes a perk. Should changes after the leaving date be ignored, or pointed out?
+3. **One night in another berth charges the season twice.** Move to B1 on 1 July and back on 2 July. Leaving on 30 September costs two summer seasons and a night, and refunds 766.00. With the season paid once, it would be 2,766.00. Should one payment cover all of a season's permitted nights?
+4. **A slip in a berth's name or a season's year loses the tariff, with no warning.** With the berth typed as "A7 " or "A07", leaving on 30 September refunds 0.00. So does "ö7" where the tariff lists "Ö7", or a season that still has last year's dates.
+5. **An empty list of `berths` means every berth.** Empty the season's list, as if to withdraw it, and a boat in B1 gets the season.
+6. **A perk near the leaving date depends on how it's dated.** With examples/tariffs.json and the example contract, make the only perk a lift at 260.00, and leave on 14 August. Dated the 15th, the lift is free. Dated the 14th, it's charged, but the comparison shows 260.00 more for leaving on the 13th, though that owner would need the lift too.
+7. **A perk can be earned before it's used, or before the contract starts.** Date that lift 2026-05-09, and mistype its `earned_on` of 2027-01-01 as 2026-01-01. It's accepted, and the refund rises by 260.00.
+8. **A perk that wasn't earned can be waived in full.** With a lift at 260.00 that's used on 9 May and earned on 30 September, leaving on 1 June pays nothing for it, since the season is already paid for.
+9. **A price by the meter can be for a boat that was hardly there.** At 200.00 a meter, one night with a 13 m boat on 1 July raises the season from 1,900.00 to 2,600.00. And lifting out the old boat on the day of a change is charged on the new one: in the example contract, 280.00 in place of 237.50 at 25.00 a meter.
+10. **Months through 28 February gain nights.** With months at 590.00, a contract from 2026-01-28 that's left on 31 March pays for two months, and nothing for the three nights beyond 28 March.
