@@ -119,38 +119,50 @@ It's the package in src/berth, which only computes on what it's given. To use it
 | `schedule.refund_runs_out()` | Returns the first date on which nothing is refunded |
 
 ## What's proved
-For every contract, list of tariffs and leaving date, these hold of the quote:
-- Each night that was held is paid for by exactly one stay, and no stay is used for any other night. The stays are in date order, and each begins as the one before it ends.
-- Each stay is at its tariff's flat price, or else at its payment for the longest boat of the nights that it's used for, and has that boat's charged length. It lasts no longer than its term: one night, seven nights, a calendar month or its season. On each of its nights, the tariff is in season, and is for the boat and the berth that the latest change gave. Berths are matched without regard to the case of the letters A to Z.
-- A charged length and its payment are worked out from the fields as described above. The length is never below the boat's or the minimum, and unless it's the minimum, it's less than one `round_up_to` above the boat's. The payment is within half a cent of the exact product, and a shorter boat never pays more.
-- From any date, a number of whole months in a row reaches at least the same day that many months on, or that month's last day if it has no such day.
-- No permitted stays within the contract's year cover those nights for less, even if they overlap or run past the leaving date.
-- The perk charges are the payments of just the perks that had been used and not earned. Each perk's payment and charged length are for the boat on the night of its `used_on`.
-- The leaving fee is the one described above, to the cent, for every annual price and percentage that's accepted, and is 0 without a percentage. It's within half a cent of the exact share, never above the annual price, and never higher for a later date.
-- The marina retains the lowest of the annual price, the stays, perks and leaving fee for this date, and the cost of staying on until any later date that can be priced. Staying on costs that date's stays and leaving fee, and those of the leaving date's perks that still wouldn't be earned. What's retained is at least the cost of the stays, unless they cost more than the annual price.
-- The total retained is never negative or above the annual price, and the refund is exactly the rest.
-- Of two dates that can be priced, the later never has a larger refund. That's for the same contract and tariffs, and listing another change or tariff can alter a waiver.
-- If every night's boat has the same length, giving each payment as a flat price changes no date's refund, nor which dates can be priced.
-- A waiver names the annual price if that's what is retained. Otherwise it names the first later date until which staying on would cost what is retained. Unless another perk is used by then, that date's own quote has the same refund, less to pay for perks or a lower leaving fee, and nothing waived.
-- `missing_tariffs_from` is set exactly when staying on would cost less than what is retained, if the first night with no tariff and all those after it were free. It names that night. If it isn't set, no tariffs that start on or after that night could be added to raise the refund.
+These hold for every contract, list of tariffs and leaving date. They're about the figures that the library works out. Reading the files and printing those figures are only tested, and the calendar is taken on trust from Stet's `time` module.
+
+The stays:
+- Each night that was held is paid for by exactly one stay, and no other night is. The stays are in date order.
+- On each night of a stay, its tariff is in season, and is for that night's boat and berth, as the latest change gave them. Berths are matched without regard to the case of the letters A to Z.
+- A stay lasts no longer than its term: one night, seven nights, a month or its season. A month may start on any date. One that starts on the last day of a calendar month ends on the morning of the next month's last day.
+- Months in a row never fall short. From any date, they reach at least the same day that many months on, or that month's last day if it has no such day.
+- No permitted stays within the contract's year cover the nights for less, even if they overlap or run past the leaving date. A stay is an unbroken run of nights, so the cheapest mix can pay for a season twice if the boat spent a night in a berth that the season isn't for.
+
+The prices:
+- A stay costs its tariff's flat price, or else its price by the meter for the longest boat of the nights that it's used for. A perk by the meter is priced for the boat on the night of its `used_on`.
+- Charged lengths and payments by the meter are as described above, to the cent. A charged length is never below the boat's length or the minimum. Unless it's the minimum, it's less than one `round_up_to` above the boat's length. For one tariff or perk, a shorter boat never has a higher payment.
+- If the boat's length is the same all year, entering each payment as a flat price changes no date's refund, nor which dates can be priced.
+- The perks that are charged are just those that had been used and not earned.
+- The leaving fee is as described above, to the cent, for every annual price and percentage that's accepted. It's 0 without a percentage, never above the annual price, and never higher for a later date.
+- Those are the charges before any waiver, so an owner may pay less than the whole of the perks and the fee.
+
+The refund:
+- The marina retains the lowest of three amounts: the annual price; this date's stays, perks and leaving fee; and the least that it would cost to stay on until a later date that can be priced. Staying on costs that later date's stays and leaving fee, and the perks already used that still wouldn't be earned.
+- What's retained is never negative or above the annual price, and the refund is exactly the rest. It's at least the cost of the stays, unless they cost more than the annual price.
+- Leaving later never gives a larger refund. That's for the same contract and tariffs. Listing another change or tariff can alter a refund, even if it's dated after the leaving date.
+- A waiver names the annual price if that's what is retained. Otherwise it names the first later date until which staying on would cost what is retained. Unless another perk is used by then, leaving on that date has the same refund with nothing waived, since less is owed for perks or the fee is lower.
+- `missing_tariffs_from`, the date in a statement's note, is the contract's first night that has no tariff. It's given exactly when staying on would cost less than what is retained, if that night and all those after it were free. If it isn't given, adding tariffs that start on or after that night can't raise the refund.
 - A date is refused exactly when it's outside the contract's year, or a night that was held has no tariff. The refusal says which, and names the first such night.
 
-These hold of the library's other calls:
-- `Schedule(contract, tariffs)` accepts a contract exactly when its changes and the uses of its perks are dated within its year, no two changes share a date, and these are within the limit on a price: each perk's payment, the perks owed on any one date, and each tariff's payment for every boat of the contract's nights. Their charged lengths also have to fit in 64 bits of centimeters. An error names a mistake that the contract or a tariff really has.
-- Among the dates that can be priced, nothing is refunded on the date from `refund_runs_out` or after it, and something is on each date before it. If it returns no date, something is refunded on all of them.
-- `leaving_dates` returns each date of the contract's year once, in order.
-- The lines that are worked out for a statement's stays have each held night once, in order, under the tariff that pays for it. A line's stays all have its charged length and its payment, which it charges once for each of them. No line has the tariff and the charged length of the one before it, and together they come to the cost of the stays.
-- The words that are worked out for a waiver are just "Waived, to match leaving on" and its date exactly when that date has the same refund.
-- The lines that are worked out for a comparison have the leaving date and each date that was asked for once, in order, and no others. Each has that date's refund and its difference from the leaving date's, or else that date's refusal.
-- None of the calls in the table above panics, short of running out of memory.
+Statements and comparisons:
+- A statement's lines of stays have each held night once, in order, under the tariff that pays for it. Stays that follow each other share a line just when they have the same tariff and charged length. Each line charges one payment for each of its stays, and the lines add up to the cost of the stays.
+- A waiver reads "Waived, to match leaving on" a date, with nothing added, exactly when that date has the same refund.
+- A comparison has the leaving date and each date that was asked for once, in order, and no others. Each has its own refund and the difference from the leaving date's, or else its own refusal.
 
-The proofs begin with a `Contract` and `Tariff`s that have already been read, and apart from a waiver's words, they stop before anything is turned into text. They take the calendar from Stet's `time` module.
+The library's other calls:
+- `Schedule(contract, tariffs)` accepts its input exactly when all of these hold, and an error names a mistake that's really there:
+  - Changes and the uses of perks are dated within the contract's year, and no two changes share a date.
+  - The limit on a price isn't passed by a perk's payment, by the perks owed on any one date, or by a tariff's payment for the boat of any night.
+  - The charged lengths for those payments fit in 64 bits of centimeters.
+- Among the dates that can be priced, something is refunded before the date from `refund_runs_out`, and nothing from then on. If it returns no date, something is refunded on all of them.
+- `leaving_dates` returns each date of the contract's year once, in order.
+- None of the calls in the table above panics, short of running out of memory.
 
 ## What's checked at run time
 As each record is read or built: that prices are from 0 to the limit, that `leaving_fee_percent` is from 0 to 100, that a tariff or a perk has just one kind of price, and only has `round_up_to` or `min_charged_length` if that's by the meter, that a boat's length and `round_up_to` are above 0, that `min_charged_length` and a tariff's limits on length aren't negative, that a season's dates and a tariff's lengths are in order, and that a contract starts before the year 9999. Reading a record that breaks one of these fails, but building one in code panics, so check your own users' input first.
 
 ## What's only tested
-- The rest of the printed text, including its figures, each perk's line, the leaving fee's line and the column "By the meter". Statements and comparisons for generated marinas are read back, to check that they list each held night once, show the payments, charged lengths and leaving fee that are worked out by hand, add up to their totals, word a waiver truly, with "without later perks" where its date's own refund differs, and show each date's own refund and difference. The layout and the wording of errors are only checked on fixed examples.
+- The printed text, apart from a waiver's words. That includes its figures, each perk's line, the leaving fee's line and the column "By the meter". Statements and comparisons for generated marinas are read back, to check that they list each held night once, show the payments, charged lengths and leaving fee that are worked out by hand, add up to their totals, word a waiver truly, with "without later perks" where its date's own refund differs, and show each date's own refund and difference. The layout and the wording of errors are only checked on fixed examples.
 - That the claims mean what NOTES.md says. A separate, slow model checks the charges, refund, waiver and refusal for every date of a generated marina's year, and the date on which the refund runs out. Those years include plain and leap Februaries, seasons and perks that reach outside the contract, both kinds of price, and contracts with and without a leaving fee.
 - That a statement has its note exactly when a free tariff from that night on really gives a larger refund, on generated marinas.
 - That listing one more perk changes no quote for a date before it was used, on generated marinas.
