@@ -927,6 +927,33 @@ test "a mistake in the leaving fee exits with 2" with scenarios {
   })
 }
 
+const all_year_night: Text = tariff_text("Night", "nightly", 34, whole_year)
+
+// Nights all year, and a season for just the berths that are listed.
+fn nights_and_season(season: (Str, Str) = summer, berths: Str = `"A7"`) -> List<Text> {
+  [all_year_night, tariff_text("Season", "seasonal", 2000, season, ", \"berths\": [{berths}]")]
+}
+
+test "a stray space in a berth's name exits with 2, and names its file" with scenarios {
+  (contract, berths, message): (Text, Str, Str) = each(
+    (contract_text("2026-04-01", 4800, "A7 "), `"A7"`, `contract: the berth "A7 "`),
+    (
+      contract_with_boats("9.5", [("2027-03-31", " B1", "9.5")]),
+      `"A7"`,
+      `contract: the berth " B1"`,
+    ),
+    (
+      contract_text("2026-04-01", 4800),
+      `"A6", "\u00a0A7"`,
+      "tariffs: the berth \"\u{A0}A7\" in the tariff \"Season\"",
+    ),
+  )
+  with_examples(() => {
+    expect leave_with(contract, nights_and_season(berths: berths), "2026-09-30")
+      == refused(2, "{message} begins or ends with white space")
+  })
+}
+
 const readme: [u8] = embed "../README.md"
 const meter_tariffs_json: [u8] = embed "../examples/tariffs_by_the_meter.json"
 
