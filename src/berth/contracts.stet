@@ -66,6 +66,11 @@ pub spec fn has_sound_dates(contract: Contract) -> Bool {
     and (every perk in contract.perks { contract.starts <= perk.used_on < contract.ends() })
 }
 
+// No berth's name has white space at either end, even if that berth is never held.
+pub spec fn has_trimmed_berths(contract: Contract) -> Bool {
+  is_trimmed(contract.berth) and every change in contract.changes { is_trimmed(change.berth) }
+}
+
 // The contract, or a tariff for one of its boats, really has the mistake that the error names.
 pub spec fn has_mistake(contract: Contract, tariffs: [Tariff], error: ContractError) -> Bool {
   match error {

@@ -13,6 +13,7 @@ pub type Schedule {
   perk_charges: List<Price>,
 }
   claim has_sound_dates(@contract) and are_nights_of(@contract, @nights)
+  claim has_trimmed_berths(@contract) and every tariff in @tariffs { is_sound(tariff) }
   claim are_perks_of(@contract, @perks) and are_chargeable(@tariffs, @nights)
   claim 1 <= @mixes.size <= @nights.size + 1 <= 367 and are_bounded(@mixes)
   claim every held, mix in @mixes {

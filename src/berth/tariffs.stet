@@ -39,6 +39,11 @@ pub fn Tariff.rate(self) -> Rate {
   rate_of(@price, @price_per_meter, @round_up_to, @min_charged_length)
 }
 
+// No berth's name has white space at either end.
+pub spec fn is_sound(tariff: Tariff) -> Bool {
+  every berth in tariff.berths { is_trimmed(berth) }
+}
+
 // Each tariff has a payment for the boat of each night, whether or not it's permitted then.
 pub spec fn are_chargeable(tariffs: [Tariff], nights: [Night]) -> Bool {
   every tariff in tariffs {
