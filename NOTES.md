@@ -32,6 +32,7 @@
 - A perk by the meter is charged on the boat for the night of its `used_on`, counting a change on that date.
 - Stays that follow each other share a line just when they have the same tariff and the same charged length, if any. A table has the column "By the meter" just when one of its own lines is priced that way, and a perk fills it whatever its standing.
 - Berth names that differ only in the case of the letters A to Z are the same berth, in the contract, its changes and the tariffs. Any other difference makes another berth. Names are printed as they were typed.
+- White space at either end of a berth's name is refused even if that berth is never held, or its tariff is never used. It means Unicode's White_Space characters, which include the no-break space but not the zero-width ones, such as U+200B. An empty name is allowed.
 - The leaving fee is a charge beside the stays and the perks, so the annual price caps all three together. Its line always has the whole fee for the leaving date, and any waiver comes on the next line.
 - A perk's charge vanishes on the day that it's earned, and the leaving fee falls each night. So an owner is never charged more than they would be for staying on until any later date that can be priced, with that date's fee, and the difference is waived.
 - Staying on is priced by the tariffs and changes that are listed, even for nights that were never held. So leaving out a later tariff can lose a waiver, and a change that's dated after leaving can raise or lower the refund.

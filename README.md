@@ -41,8 +41,11 @@ Both are JSON, as in examples/. Dates are written as 2026-08-14. Prices and leng
 | A perk | `name`, `price` or `price_per_meter`, `used_on` | `earned_on`, the first leaving date on which it's free. Without it, any early leaver pays |
 | A tariff | `name`, `price` or `price_per_meter`, `term` (`nightly`, `weekly`, `monthly` or `seasonal`), `season` (`first_night` and `last_night`) | `min_length` and `max_length`, both inclusive and at least 0, and `berths`, if it's only for some |
 
+These slips are refused, whether or not they'd change a figure:
+- A berth's name that begins or ends with any Unicode white space, in the contract, a change or a tariff. Spaces inside a name are allowed.
+
 These slips aren't refused, and each can change the refund:
-- "c2" and "C2" are the same berth, but any other misspelling of a berth goes unnoticed, and loses the tariffs that list the real one.
+- "c2" and "C2" are the same berth, but a misspelling such as "C 2" or "C02" goes unnoticed, and loses the tariffs that list the real one.
 - An empty list of `berths` means all of them.
 - A lift that's taken on the way out must be dated no later than the leaving date to be charged.
 
@@ -152,6 +155,7 @@ Statements and comparisons:
 The library's other calls:
 - `Schedule(contract, tariffs)` accepts its input exactly when all of these hold, and an error names a mistake that's really there:
   - Changes and the uses of perks are dated within the contract's year, and no two changes share a date.
+  - No berth's name begins or ends with white space, in the contract, a change or a tariff. Which characters count as that is only tested.
   - The limit on a price isn't passed by a perk's payment, by the perks owed on any one date, or by a tariff's payment for the boat of any night.
   - The charged lengths for those payments fit in 64 bits of centimeters.
 - Among the dates that can be priced, something is refunded before the date from `refund_runs_out`, and nothing from then on. If it returns no date, something is refunded on all of them.
@@ -167,5 +171,6 @@ As each record is read or built: that prices are from 0 to the limit, that `leav
 - That a statement has its note exactly when a free tariff from that night on really gives a larger refund, on generated marinas.
 - That listing one more perk changes no quote for a date before it was used, on generated marinas.
 - That a leaving fee never raises a refund, or lowers it by more than the fee, on generated marinas.
+- That the white space that's refused around a berth's name is Unicode's, by trying every character.
 - Which dates `dates_around` picks, on generated marinas.
 - On fixed examples: which mix is shown when several cost the same, the price list and the leaving fee that are shown above, that a contract without a fee prints what it did before there were fees, reading the options and the files, and the exit codes 1, 2 and 3.

@@ -41,7 +41,11 @@ fn read_schedule(options: Options) -> Schedule fails BadInput {
   contract = read_json<Contract>(options.contract)
   tariffs = read_json<List<Tariff>>(options.tariffs)
   Schedule(contract, tariffs) catch e {
-    file = if e is :tariff_too_large(_, _) { options.tariffs } else { options.contract }
+    file = match e {
+      :untrimmed_tariff_berth(_, _) | :tariff_too_large(_, _) => options.tariffs
+      else => options.contract
+    }
+
     fail BadInput { message: "{file.path().display()}: {e}" }
   }
 }

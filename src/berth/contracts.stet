@@ -22,9 +22,11 @@ pub data Change { on: Date, berth: Text, boat_length: BoatLength }
 pub type ContractError =
   | change_outside_contract(Date)
   | two_changes_on(Date)
+  | untrimmed_berth(Text)
   | perk_outside_contract(Date)
   | perks_too_costly
   | perk_too_large(name: Text, excess: Excess)
+  | untrimmed_tariff_berth(name: Text, berth: Text)
   | tariff_too_large(name: Text, excess: Excess)
 
 ContractError is Shown {
@@ -32,9 +34,13 @@ ContractError is Shown {
     match self {
       :change_outside_contract(date) => "the change on {date} is outside the contract's year"
       :two_changes_on(date) => "there are two changes on {date}"
+      :untrimmed_berth(berth) => "the berth \"{berth}\" begins or ends with white space"
       :perk_outside_contract(date) => "the perk used on {date} is outside the contract's year"
       :perks_too_costly => "the perks come to more than {max_price.text().with_commas()}"
       :perk_too_large(name, excess) => "the perk \"{name}\" has {excess}"
+      :untrimmed_tariff_berth(name, berth) => {
+        "the berth \"{berth}\" in the tariff \"{name}\" begins or ends with white space"
+      }
       :tariff_too_large(name, excess) => "the tariff \"{name}\" has {excess} for the longest boat"
     }
   }
@@ -50,9 +56,11 @@ pub fn Contract.ends(self) -> Date {
 
 fn Contract.has_night(self, date: Date) -> Bool { @starts <= date < @ends() }
 
-// Its dates are sound, each perk has a payment, and those owed on any one date add up to a Price.
+// Its dates and berths are sound, each perk has a payment, and those owed on any one date add up to
+// a Price.
 pub spec fn is_well_formed(contract: Contract) -> Bool {
   has_sound_dates(contract)
+    and has_trimmed_berths(contract)
     and has_chargeable_perks(contract)
     and every date: Date { owed_under(contract, date) <= max_price }
 }
@@ -71,7 +79,7 @@ pub spec fn has_trimmed_berths(contract: Contract) -> Bool {
   is_trimmed(contract.berth) and every change in contract.changes { is_trimmed(change.berth) }
 }
 
-// The contract, or a tariff for one of its boats, really has the mistake that the error names.
+// The contract, or one of the tariffs, really has the mistake that the error names.
 pub spec fn has_mistake(contract: Contract, tariffs: [Tariff], error: ContractError) -> Bool {
   match error {
     :change_outside_contract(date) => {
@@ -81,6 +89,10 @@ pub spec fn has_mistake(contract: Contract, tariffs: [Tariff], error: ContractEr
     :two_changes_on(date) => any index, change in contract.changes {
       change.on == date and any earlier in contract.changes[..index] { earlier.on == date }
     }
+    :untrimmed_berth(berth) => {
+      not is_trimmed(berth)
+        and (berth == contract.berth or any change in contract.changes { change.berth == berth })
+    }
     :perk_outside_contract(date) => {
       not (contract.starts <= date < contract.ends())
         and any perk in contract.perks { perk.used_on == date }
@@ -89,13 +101,16 @@ pub spec fn has_mistake(contract: Contract, tariffs: [Tariff], error: ContractEr
     :perk_too_large(name, excess) => any perk in contract.perks {
       perk.name == name and has_excess(perk.rate(), boat_on(contract, perk.used_on), excess)
     }
+    :untrimmed_tariff_berth(_, _) => any tariff in tariffs { has_slip(tariff, error) }
     :tariff_too_large(name, excess) => is_too_large(name, excess, tariffs, contract.nights())
   }
 }
 
 fn Contract.check(self) fails ContractError {
-  claim succeeds == has_sound_dates(self)
+  claim succeeds == (has_sound_dates(self) and has_trimmed_berths(self))
   claim if fails error { has_mistake(self, [], error) }
+
+  if not is_trimmed(@berth) { fail :untrimmed_berth(@berth) }
 
   var change_dates = Set<Date>()
   for index, change in @changes {
@@ -107,6 +122,7 @@ fn Contract.check(self) fails ContractError {
 
     if not @has_night(change.on) { fail :change_outside_contract(change.on) }
     if change_dates.has(change.on) { fail :two_changes_on(change.on) }
+    if not is_trimmed(change.berth) { fail :untrimmed_berth(change.berth) }
     change_dates.add(change.on)
   }
 

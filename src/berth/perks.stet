@@ -103,6 +103,33 @@ fn perk_charges_on(leaving: Date, perks: [PricedPerk]) -> Price fails ContractEr
   total
 }
 
+// Returns what's owed for leaving on the date of each night.
+fn Contract.perk_charges(self, perks: [PricedPerk], nights: [Night]) -> List<Price>
+    fails ContractError {
+  proved require has_sound_dates(self) and are_nights_of(self, nights) and are_perks_of(self, perks)
+  claim succeeds == every date: Date { owed_under(self, date) <= max_price }
+  claim if fails error { error is :perks_too_costly }
+  claim if succeeds {
+    result.size == nights.size
+      and every held, night in nights { result[held] == owed_for(perks, night.date) }
+  }
+
+  prove every date: Date { owed_for(perks, date) == owed_under(self, date) } by {
+    priced_perks_owe_the_same(self, perks, date)
+  }
+
+  prove if every date: Date { owed_under(self, date) <= max_price } {
+    every night in nights { owed_for(perks, night.date) <= max_price }
+  }
+
+  charges = nights.map(night => perk_charges_on(night.date, perks))
+  prove every date: Date { owed_for(perks, date) <= max_price } by {
+    some_night_owes_as_much(self, perks, nights, date)
+  }
+
+  charges
+}
+
 fn perk_charges_left(leaving: Date, later: Date, perks: [PricedPerk]) -> Price {
   proved require owed_for(perks, leaving) <= max_price
   claim never panics

@@ -69,9 +69,12 @@ pub fn Schedule.new(take contract: Contract, take tariffs: List<Tariff>) -> Sche
     fails ContractError {
   claim never panics
 
-  // A contract is refused exactly when it has a mistake, or a tariff is too large for its boats.
+  // A contract is refused exactly when it or a tariff has a mistake, or a tariff is too large for
+  // its boats.
   claim succeeds
-    == (is_well_formed(old contract) and are_chargeable(old tariffs, (old contract).nights()))
+    == (is_well_formed(old contract)
+      and (every tariff in old tariffs { is_sound(tariff) })
+      and are_chargeable(old tariffs, (old contract).nights()))
 
   claim if fails error { has_mistake(old contract, old tariffs, error) }
   claim if succeeds {
@@ -81,22 +84,10 @@ pub fn Schedule.new(take contract: Contract, take tariffs: List<Tariff>) -> Sche
   contract.check()
   nights = contract.nights()
   perks = contract.priced_perks(nights)
-  prove every date: Date { owed_for(perks, date) == owed_under(contract, date) } by {
-    priced_perks_owe_the_same(contract, perks, date)
-  }
-
-  // Without this step, the search takes far longer.
-  prove if is_well_formed(contract) {
-    every night in nights { owed_for(perks, night.date) <= max_price }
-  }
-
+  for tariff in tariffs { tariff.check() }
   check_tariffs(tariffs, nights)
   mixes = cheapest_mixes(tariffs, nights)
-  perk_charges = nights.map(night => perk_charges_on(night.date, perks))
-  prove every date: Date { owed_for(perks, date) <= max_price } by {
-    some_night_owes_as_much(contract, perks, nights, date)
-  }
-
+  perk_charges = contract.perk_charges(perks, nights)
   Schedule { contract, tariffs, nights, perks, mixes, perk_charges }
 }
 

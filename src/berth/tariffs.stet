@@ -44,6 +44,25 @@ pub spec fn is_sound(tariff: Tariff) -> Bool {
   every berth in tariff.berths { is_trimmed(berth) }
 }
 
+// The error names the tariff, and something about it that isn't sound.
+pub spec fn has_slip(tariff: Tariff, error: ContractError) -> Bool {
+  match error {
+    :untrimmed_tariff_berth(name, berth) => {
+      name == tariff.name and tariff.berths.has(berth) and not is_trimmed(berth)
+    }
+    else => false
+  }
+}
+
+fn Tariff.check(self) fails ContractError {
+  claim succeeds == is_sound(self)
+  claim if fails error { has_slip(self, error) }
+
+  for berth in @berths {
+    if not is_trimmed(berth) { fail :untrimmed_tariff_berth(@name, berth) }
+  }
+}
+
 // Each tariff has a payment for the boat of each night, whether or not it's permitted then.
 pub spec fn are_chargeable(tariffs: [Tariff], nights: [Night]) -> Bool {
   every tariff in tariffs {
