@@ -954,6 +954,14 @@ test "a stray space in a berth's name exits with 2, and names its file" with sce
   })
 }
 
+test "a seasonal tariff of more than 366 nights exits with 2" with scenarios {
+  tariffs = nights_and_season((summer.0, each("2027-09-30", "2027-04-02")))
+  with_examples(() => {
+    expect leave_with(contract_text("2026-04-01", 4800), tariffs, "2026-12-01")
+      == refused(2, `tariffs: the seasonal tariff "Season" has a season of more than 366 nights`)
+  })
+}
+
 const readme: [u8] = embed "../README.md"
 const meter_tariffs_json: [u8] = embed "../examples/tariffs_by_the_meter.json"
 
