@@ -39,9 +39,15 @@ pub fn Tariff.rate(self) -> Rate {
   rate_of(@price, @price_per_meter, @round_up_to, @min_charged_length)
 }
 
-// No berth's name has white space at either end.
+// No berth's name has white space at either end, and one payment never buys more than a year.
 pub spec fn is_sound(tariff: Tariff) -> Bool {
-  every berth in tariff.berths { is_trimmed(berth) }
+  (every berth in tariff.berths { is_trimmed(berth) }) and not buys_over_a_year(tariff)
+}
+
+// The tariff is seasonal, and its season has more than 366 nights, counting the first and the last.
+pub spec fn buys_over_a_year(tariff: Tariff) -> Bool {
+  tariff.term is :seasonal
+    and time.days_between(tariff.season.first_night, tariff.season.last_night) + 1 > 366
 }
 
 // The error names the tariff, and something about it that isn't sound.
