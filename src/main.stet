@@ -42,7 +42,8 @@ fn read_schedule(options: Options) -> Schedule fails BadInput {
   tariffs = read_json<List<Tariff>>(options.tariffs)
   Schedule(contract, tariffs) catch e {
     file = match e {
-      :untrimmed_tariff_berth(_, _) | :tariff_too_large(_, _) => options.tariffs
+      :untrimmed_tariff_berth(_, _) | :season_too_long(_) | :tariff_too_large(_, _) =>
+        options.tariffs
       else => options.contract
     }
 

@@ -27,6 +27,7 @@ pub type ContractError =
   | perks_too_costly
   | perk_too_large(name: Text, excess: Excess)
   | untrimmed_tariff_berth(name: Text, berth: Text)
+  | season_too_long(name: Text)
   | tariff_too_large(name: Text, excess: Excess)
 
 ContractError is Shown {
@@ -40,6 +41,9 @@ ContractError is Shown {
       :perk_too_large(name, excess) => "the perk \"{name}\" has {excess}"
       :untrimmed_tariff_berth(name, berth) => {
         "the berth \"{berth}\" in the tariff \"{name}\" begins or ends with white space"
+      }
+      :season_too_long(name) => {
+        "the seasonal tariff \"{name}\" has a season of more than {Term.seasonal.max_nights} nights"
       }
       :tariff_too_large(name, excess) => "the tariff \"{name}\" has {excess} for the longest boat"
     }
@@ -101,7 +105,9 @@ pub spec fn has_mistake(contract: Contract, tariffs: [Tariff], error: ContractEr
     :perk_too_large(name, excess) => any perk in contract.perks {
       perk.name == name and has_excess(perk.rate(), boat_on(contract, perk.used_on), excess)
     }
-    :untrimmed_tariff_berth(_, _) => any tariff in tariffs { has_slip(tariff, error) }
+    :untrimmed_tariff_berth(_, _) | :season_too_long(_) => any tariff in tariffs {
+      has_slip(tariff, error)
+    }
     :tariff_too_large(name, excess) => is_too_large(name, excess, tariffs, contract.nights())
   }
 }

@@ -42,7 +42,7 @@ pub table Metering | round_up_to: Meters? | min_charged_length: Meters? {
   with_both        | 0.3                  | 10.1
 }
 
-// A season that lacks an end runs well beyond that end of the contract.
+// A season that lacks an end runs well beyond that end of the contract, if its term allows.
 pub data TariffPlan {
   term: Term,
   price: Amount,
@@ -110,18 +110,26 @@ pub fn Marina.money(self, amount: Int) -> Money { Money.units(amount * @unit.cen
 // No payment at this price is more than the amount, so it competes with the flat prices.
 fn Marina.per_meter(self, amount: Amount) -> Money { @money(amount).div(12, :down) }
 
+// A seasonal tariff's is cut to 366 nights, by leaving out only nights outside the contract.
+fn Marina.season(self, plan: TariffPlan) -> Season {
+  one_night = @offset(plan.season.0 else :anytime(-400))
+  other_night = @offset(plan.season.1 else :anytime(800))
+  var first = min(one_night, other_night), last = max(one_night, other_night)
+  if plan.term is :seasonal {
+    first = max(first, min(0, last - 365))
+    last = min(last, first + 365)
+  }
+
+  Season { first_night: @day(first), last_night: @day(last) }
+}
+
 fn Marina.tariff(self, name: Str, plan: TariffPlan) -> Tariff {
-  one_night = @date(plan.season.0 else :anytime(-400))
-  other_night = @date(plan.season.1 else :anytime(800))
   (one_length, other_length) = plan.lengths else (9, none)
   flat = Tariff {
     name,
     term: plan.term,
     price: @money(plan.price),
-    season: Season {
-      first_night: min(one_night, other_night),
-      last_night: max(one_night, other_night),
-    },
+    season: @season(plan),
     min_length: Meters(min(one_length, other_length else one_length)),
     max_length: other_length.map(length => Meters(max(one_length, length))),
     berths: if plan.quay is some(quay) { [quay.typed] } else { [] },

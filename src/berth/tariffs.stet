@@ -56,6 +56,7 @@ pub spec fn has_slip(tariff: Tariff, error: ContractError) -> Bool {
     :untrimmed_tariff_berth(name, berth) => {
       name == tariff.name and tariff.berths.has(berth) and not is_trimmed(berth)
     }
+    :season_too_long(name) => name == tariff.name and buys_over_a_year(tariff)
     else => false
   }
 }
@@ -67,6 +68,9 @@ fn Tariff.check(self) fails ContractError {
   for berth in @berths {
     if not is_trimmed(berth) { fail :untrimmed_tariff_berth(@name, berth) }
   }
+
+  nights = time.days_between(@season.first_night, @season.last_night) + 1
+  if @term is :seasonal and nights > @term.max_nights { fail :season_too_long(@name) }
 }
 
 // Each tariff has a payment for the boat of each night, whether or not it's permitted then.

@@ -1,4 +1,4 @@
-import ./samples { date, season, tariff }
+import ./samples { contract, date, season, tariff }
 
 fn night(on: Str, boat_length: BoatLength = 10, berth: Str = "A1") -> Night {
   Night { date: date(on), berth, boat_length }
@@ -8,6 +8,24 @@ test "a season includes its first and last nights, and no others" {
   summer = Tariff { ..tariff(:nightly, 40), season: season("2026-04-01", "2026-09-30") }
   expect summer.permits(night(each("2026-04-01", "2026-09-30")))
   expect not summer.permits(night(each("2026-03-31", "2026-10-01", "2027-06-01")))
+}
+
+test "a seasonal tariff may have 366 nights, and another term any number" {
+  // The second season has a 29 February, and the third begins long before the contract.
+  (first_night, last_allowed, too_late) = each(
+    ("2026-04-01", "2027-04-01", "2027-04-02"),
+    ("2027-04-01", "2028-03-31", "2028-04-01"),
+    ("0001-01-01", "0002-01-01", "9999-12-31"),
+  )
+  (agreed, listed) = (contract("2026-01-01"), tariff(each(Term.all), 40))
+  _ = Schedule(agreed, [Tariff { ..listed, season: season(first_night, last_allowed) }])
+
+  longer = Tariff { ..listed, season: season(first_night, too_late) }
+  if listed.term is :seasonal {
+    expect Schedule(agreed, [tariff(:nightly, 40), longer]) fails :season_too_long("seasonal")
+  } else {
+    _ = Schedule(agreed, [longer])
+  }
 }
 
 test "a range of lengths includes both of its ends" {
