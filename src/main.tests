@@ -962,6 +962,17 @@ test "a seasonal tariff of more than 366 nights exits with 2" with scenarios {
   })
 }
 
+test "a perk that's earned before the contract starts exits with 2" with scenarios {
+  earned_on = each("2026-01-01", "2026-03-31")
+  lift = `{"name": "Lift", "price": 260, "used_on": "2026-05-09", "earned_on": "DATE"}`
+  contract = contract_with_boats("9.5", [], [lift.replace("DATE", earned_on)])
+  message = "the perk \"Lift\" has an earned_on of {earned_on}, before the contract starts"
+  with_examples(() => {
+    expect leave_with(contract, nights_and_season(), "2026-09-30")
+      == refused(2, "contract: {message}")
+  })
+}
+
 const readme: [u8] = embed "../README.md"
 const meter_tariffs_json: [u8] = embed "../examples/tariffs_by_the_meter.json"
 
