@@ -69,13 +69,17 @@ pub spec fn is_well_formed(contract: Contract) -> Bool {
     and every date: Date { owed_under(contract, date) <= max_price }
 }
 
-// Changes and perks are dated within the year, and no two changes share a date.
+// Changes and the uses of perks are dated within the year, no two changes share a date, and no perk
+// is earned before the first night.
 pub spec fn has_sound_dates(contract: Contract) -> Bool {
   (every change in contract.changes { contract.starts <= change.on < contract.ends() })
     and (every index, change in contract.changes {
       every earlier in contract.changes[..index] { earlier.on != change.on }
     })
     and (every perk in contract.perks { contract.starts <= perk.used_on < contract.ends() })
+    and (every perk in contract.perks {
+      if perk.earned_on is some(on) { contract.starts <= on }
+    })
 }
 
 // No berth's name has white space at either end, even if that berth is never held.
