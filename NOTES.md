@@ -38,7 +38,7 @@
 - Staying on is priced by the tariffs and changes that are listed, even for nights that were never held. So leaving out a later tariff can lose a waiver, and a change that's dated after leaving can raise or lower the refund.
 - A statement ends with a note exactly when its refund would be larger if the contract's first night that has no tariff, and all those after it, were free. Staying on through free nights lowers the leaving fee too, so a contract with no perks can get one. The note names that night. It changes no figure and no exit code, and a comparison's lines get none.
 - A perk is charged if it was used on or before the leaving date. One that's dated later is shown as not used by then, and makes no difference to the refund. So a waiver matches leaving on a later date without any perk that's used meanwhile, and that date's own refund may be smaller. Just where it differs, the waiver's line ends "without later perks".
-- A perk's `earned_on` may be any date. If it's after the contract's last night, no early leaver earns the perk.
+- If a perk's `earned_on` is after the contract's last night, no early leaver earns the perk.
 - A `leaving_fee_percent` of null is the same as leaving it out.
 - Changes and the uses of perks have to be dated within the contract's year, and no two changes may share a date.
 - No price may be above 1,000,000,000,000.00, and nor may the perks that are owed on any one date, so that totals can't overflow.

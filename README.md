@@ -44,6 +44,7 @@ Both are JSON, as in examples/. Dates are written as 2026-08-14. Prices and leng
 These slips are refused, whether or not they'd change a figure:
 - A berth's name that begins or ends with any Unicode white space, in the contract, a change or a tariff. Spaces inside a name are allowed.
 - A seasonal tariff whose season has more than 366 nights, counting its first and last. The other terms may have a season of any length.
+- An `earned_on` before the contract's first night. Any other date is allowed, even one before the perk's use.
 
 These slips aren't refused, and each can change the refund:
 - "c2" and "C2" are the same berth, but a misspelling such as "C 2" or "C02" goes unnoticed, and loses the tariffs that list the real one.
@@ -155,7 +156,7 @@ Statements and comparisons:
 
 The library's other calls:
 - `Schedule(contract, tariffs)` accepts its input exactly when all of these hold, and an error names a mistake that's really there:
-  - Changes and the uses of perks are dated within the contract's year, and no two changes share a date.
+  - Changes and the uses of perks are dated within the contract's year, no two changes share a date, and no perk's `earned_on` is before the first night.
   - No berth's name begins or ends with white space, in the contract, a change or a tariff. Which characters count as that is only tested.
   - No seasonal tariff has a season of more than 366 nights.
   - The limit on a price isn't passed by a perk's payment, by the perks owed on any one date, or by a tariff's payment for the boat of any night.

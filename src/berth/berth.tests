@@ -192,7 +192,7 @@ test "a perk changes no quote for a date before it was used" (
     name: "next",
     price: marina.money(prices.1),
     used_on: nights[1],
-    earned_on: next_earned.map(when => marina.date(when)),
+    earned_on: next_earned.map(when => marina.earned_on(when)),
   })
 
   with_next = Schedule(contract, marina.all_tariffs())

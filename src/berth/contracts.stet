@@ -24,6 +24,7 @@ pub type ContractError =
   | two_changes_on(Date)
   | untrimmed_berth(Text)
   | perk_outside_contract(Date)
+  | earned_before_start(name: Text, earned_on: Date)
   | perks_too_costly
   | perk_too_large(name: Text, excess: Excess)
   | untrimmed_tariff_berth(name: Text, berth: Text)
@@ -37,6 +38,9 @@ ContractError is Shown {
       :two_changes_on(date) => "there are two changes on {date}"
       :untrimmed_berth(berth) => "the berth \"{berth}\" begins or ends with white space"
       :perk_outside_contract(date) => "the perk used on {date} is outside the contract's year"
+      :earned_before_start(name, date) => {
+        "the perk \"{name}\" has an earned_on of {date}, before the contract starts"
+      }
       :perks_too_costly => "the perks come to more than {max_price.text().with_commas()}"
       :perk_too_large(name, excess) => "the perk \"{name}\" has {excess}"
       :untrimmed_tariff_berth(name, berth) => {
@@ -105,6 +109,10 @@ pub spec fn has_mistake(contract: Contract, tariffs: [Tariff], error: ContractEr
       not (contract.starts <= date < contract.ends())
         and any perk in contract.perks { perk.used_on == date }
     }
+    :earned_before_start(name, date) => {
+      date < contract.starts
+        and any perk in contract.perks { perk.name == name and perk.earned_on == date }
+    }
     :perks_too_costly => any date: Date { owed_under(contract, date) > max_price }
     :perk_too_large(name, excess) => any perk in contract.perks {
       perk.name == name and has_excess(perk.rate(), boat_on(contract, perk.used_on), excess)
@@ -138,6 +146,7 @@ fn Contract.check(self) fails ContractError {
 
   for perk in @perks {
     if not @has_night(perk.used_on) { fail :perk_outside_contract(perk.used_on) }
+    if perk.earned_on is some(on) and on < @starts { fail :earned_before_start(perk.name, on) }
   }
 }
 

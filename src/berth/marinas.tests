@@ -105,6 +105,9 @@ pub fn Marina.date(self, when: When) -> Date { @day(@offset(when)) }
 // Returns the contract's night that's nearest to that date.
 pub fn Marina.night(self, when: When) -> Date { @day(@offset(when).clamp(0, @night_count() - 1)) }
 
+// Returns that date, or the contract's first night if that's later.
+pub fn Marina.earned_on(self, when: When) -> Date { @day(max(@offset(when), 0)) }
+
 pub fn Marina.money(self, amount: Int) -> Money { Money.units(amount * @unit.cents) }
 
 // No payment at this price is more than the amount, so it competes with the flat prices.
@@ -179,7 +182,7 @@ pub fn Marina.contract(self) -> Contract {
 
   for index, planned in @perks {
     (price, used, earned, metering) = planned else continue
-    flat = @perk("perk {index}", price, @night(used), earned.map(when => @date(when)))
+    flat = @perk("perk {index}", price, @night(used), earned.map(when => @earned_on(when)))
     contract.perks.push(match metering {
       none => flat
       some(way) => Perk {

@@ -37,6 +37,19 @@ test "a perk has to be used in the contract's year" {
   expect with_perks([lift(150, each("2025-12-31", "2027-01-01"))]) fails :perk_outside_contract(_)
 }
 
+test "a perk can't be earned before the contract's first night" {
+  too_soon = lift(each(0, 150), "2026-12-31", each("2025-12-31", "0000-01-01"))
+  expect with_perks([lift(5, "2026-01-02"), too_soon]) fails :earned_before_start("lift", on)
+    and on == too_soon.earned_on
+}
+
+test "a perk may be earned before it's used, or long after the contract ends" {
+  (earned_on, charge): (Str, Money) =
+    each(("2026-01-01", 0), ("2026-01-31", 0), ("9999-12-31", 150))
+  quote = with_perks([lift(150, "2026-02-01", earned_on)]).quote(date("2026-02-01"))
+  expect quote.perk_charges == charge
+}
+
 test "perks that are too costly to add up are refused" {
   expect with_perks([
     lift(max_price, "2026-02-01"),

@@ -278,7 +278,7 @@ test "a waiver's wording is true of the date that it names" (
   nights = whens.map(when => marina.night(when)).sorted()
   var agreed = marina.contract()
   agreed.perks.push(marina.perk("waiting", prices.0, nights[0], nights[2]))
-  earned_on = next_earned.map(when => marina.date(when))
+  earned_on = next_earned.map(when => marina.earned_on(when))
   agreed.perks.push(marina.perk("next", prices.1, nights[1], earned_on))
 
   schedule = Schedule(agreed, marina.all_tariffs())
