@@ -187,7 +187,7 @@ test "a statement warns of a waiver that's lost for want of tariffs" with scenar
 
       Leaving on  Refund  Difference
       2026-09-30  890.00              the date given
-      2026-10-01  890.00        0.00
+      2026-10-01  890.00        0.00  could be larger with tariffs from 2026-10-01
 
       """
     expect leave_with(lift_earned_in_october(), summer_tariffs, "2026-09-30 --compare 2026-10-01")
@@ -214,7 +214,7 @@ test "there's no warning if even free nights wouldn't raise the refund" with sce
 
       Leaving on    Refund  Difference
       2026-07-09  1,174.00              the date given
-      2026-07-10  1,140.00      -34.00
+      2026-07-10  1,140.00      -34.00  could be larger with tariffs from 2026-10-01
 
       """
     expect leave_with(lift_earned_in_october(), summer_tariffs, "2026-07-09 --compare 2026-07-10")
@@ -659,7 +659,7 @@ test "a waiver and the note use the prices by the meter" with scenarios {
 
       Leaving on    Refund  Difference
       2026-09-01  2,179.20              the date given
-      2026-09-03  2,179.20        0.00
+      2026-09-03  2,179.20        0.00  could be larger with tariffs from 2026-10-01
 
       """
     expect leave_with(contract, tariffs, options) == CommandResult { stdout: expected }
@@ -970,6 +970,44 @@ test "a perk that's earned before the contract starts exits with 2" with scenari
   with_examples(() => {
     expect leave_with(contract, nights_and_season(), "2026-09-30")
       == refused(2, "contract: {message}")
+  })
+}
+
+const late_lift =
+  `{"name": "Lift", "price": 260, "used_on": "2026-09-20", "earned_on": "2026-10-02"}`
+
+const summer_night: Text = tariff_text("Night", "nightly", 20, summer)
+
+test "a comparison marks a refund that could be larger with more tariffs" with scenarios {
+  contract = contract_with_boats("9.5", [], [late_lift])
+  options = "2026-09-14 --compare 2026-09-19 --compare 2026-09-28"
+  with_examples(() => {
+    expected = """
+      Contract from 2026-04-01, leaving on 2026-09-14 after 166 nights
+
+      Tariff  First night  Last night  Nights        Price    Charge
+      Night   2026-04-01   2026-09-13     166  166 x 20.00  3,320.00
+
+      Perk  Used on     Standing          Charge
+      Lift  2026-09-20  not used by then    0.00
+
+      Stays     3,320.00
+      Perks         0.00
+      Retained  3,320.00
+      Prepaid   4,800.00
+      Refund    1,480.00
+
+      Leaving on    Refund  Difference
+      2026-09-14  1,480.00              the date given
+      2026-09-19  1,380.00     -100.00
+      2026-09-28    940.00     -540.00  could be larger with tariffs from 2026-10-01
+
+      """
+    expect leave_with(contract, [summer_night], options) == CommandResult { stdout: expected }
+
+    october = tariff_text("October night", "nightly", 20, ("2026-10-01", "2026-10-31"))
+    expect leave_with(contract, [summer_night, october], options).stdout
+      .ends_with("2026-09-28  1,120.00     -360.00\n")
   })
 }
 
