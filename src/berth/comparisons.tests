@@ -71,16 +71,20 @@ fn expect_own_refunds(schedule: Schedule, leaving: Date, others: [Date]) {
       continue
     }
 
-    expect line.size == 3 and money(line[1]) == quote.refund
+    expect money(line[1]) == quote.refund
     if quote.leaving == leaving {
-      expect line[2] == "the date given"
+      expect line[2..] == ["the date given"]
     } else {
       expect signed_money(line[2]) == quote.refund - actual.refund
+      expect line[3..] == match quote.missing_tariffs_from {
+        some(night) => ["could be larger with tariffs from {night}"]
+        none => []
+      }
     }
   }
 }
 
-test "each printed refund and difference is its own date's" (
+test "each printed refund, difference and mark is its own date's" (
   marina: Marina,
   when: When,
   others: List<When>,

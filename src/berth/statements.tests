@@ -305,10 +305,11 @@ fn ending_before(night: Date, tariffs: [Tariff]) -> List<Tariff> {
 
 // Drawn marinas seldom have a waiver to lose, so this ends their tariffs on a drawn night, and adds
 // a perk that's earned on that night or later.
-test "a statement has a note exactly when missing tariffs could raise its refund" (
+test "a refund has a note or a mark exactly when missing tariffs could raise it" (
   marina: Marina,
   whens: [When; 3],
   price: Amount,
+  given_when: When,
 ) {
   [used_on, cut, earned_on] = whens.map(when => marina.night(when)).sorted() else panic("it has 3")
   var agreed = marina.contract()
@@ -325,9 +326,17 @@ test "a statement has a note exactly when missing tariffs could raise its refund
   unpriced = priced[priced.size - 1]
   from_then = Season { first_night: unpriced, last_night: agreed.ends() }
   free = Schedule(agreed, listed + [Tariff { ..tariff(:nightly, 0), season: from_then }])
-  for leaving in priced {
+
+  // Any date that can be priced may be the one that's given. The others are compared with it.
+  given = min(marina.night(given_when), unpriced)
+  lines = rows(schedule.comparison(given, priced))[1..]
+  for index, leaving in priced {
     could_be_larger = free.quote(leaving).refund > schedule.quote(leaving).refund
     expect noted_night(schedule.statement(leaving))
       == if could_be_larger { some(unpriced) } else { none }
+
+    is_marked = could_be_larger and leaving != given
+    expect lines[index][3..]
+      == if is_marked { ["could be larger with tariffs from {unpriced}"] } else { [] }
   }
 }
