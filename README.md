@@ -31,6 +31,10 @@ An owner pays no more than they would for staying on, to earn a perk or to lower
 
     Note: the refund could be larger if the nights from 2026-10-01 had tariffs.
 
+Another date's line in the comparison is marked exactly when that date's own statement has this note, with the same night:
+
+    2026-09-28    940.00     -540.00  could be larger with tariffs from 2026-10-01
+
 ### The files
 Both are JSON, as in examples/. Dates are written as 2026-08-14. Prices and lengths in meters have at most two decimal places. An unknown field is refused.
 
@@ -153,6 +157,7 @@ Statements and comparisons:
 - A statement's lines of stays have each held night once, in order, under the tariff that pays for it. Stays that follow each other share a line just when they have the same tariff and charged length. Each line charges one payment for each of its stays, and the lines add up to the cost of the stays.
 - A waiver reads "Waived, to match leaving on" a date, with nothing added, exactly when that date has the same refund.
 - A comparison has the leaving date and each date that was asked for once, in order, and no others. Each has its own refund and the difference from the leaving date's, or else its own refusal.
+- Each line that's priced has its own date's `missing_tariffs_from`. If it has none, adding tariffs that start on or after the first unpriced night can't raise its refund. Printing that as a mark is only tested.
 
 The library's other calls:
 - `Schedule(contract, tariffs)` accepts its input exactly when all of these hold, and an error names a mistake that's really there:
@@ -169,9 +174,9 @@ The library's other calls:
 As each record is read or built: that prices are from 0 to the limit, that `leaving_fee_percent` is from 0 to 100, that a tariff or a perk has just one kind of price, and only has `round_up_to` or `min_charged_length` if that's by the meter, that a boat's length and `round_up_to` are above 0, that `min_charged_length` and a tariff's limits on length aren't negative, that a season's dates and a tariff's lengths are in order, and that a contract starts before the year 9999. Reading a record that breaks one of these fails, but building one in code panics, so check your own users' input first.
 
 ## What's only tested
-- The printed text, apart from a waiver's words. That includes its figures, each perk's line, the leaving fee's line and the column "By the meter". Statements and comparisons for generated marinas are read back, to check that they list each held night once, show the payments, charged lengths and leaving fee that are worked out by hand, add up to their totals, word a waiver truly, with "without later perks" where its date's own refund differs, and show each date's own refund and difference. The layout and the wording of errors are only checked on fixed examples.
+- The printed text, apart from a waiver's words. That includes its figures, each perk's line, the leaving fee's line and the column "By the meter". Statements and comparisons for generated marinas are read back, to check that they list each held night once, show the payments, charged lengths and leaving fee that are worked out by hand, add up to their totals, word a waiver truly, with "without later perks" where its date's own refund differs, and show each date's own refund, difference and mark. The layout and the wording of errors are only checked on fixed examples.
 - That the claims mean what NOTES.md says. A separate, slow model checks the charges, refund, waiver and refusal for every date of a generated marina's year, and the date on which the refund runs out. Those years include plain and leap Februaries, seasons and perks that reach outside the contract, both kinds of price, and contracts with and without a leaving fee.
-- That a statement has its note exactly when a free tariff from that night on really gives a larger refund, on generated marinas.
+- That a statement has its note about missing tariffs, and another date's line its mark, exactly when a free tariff from that night on really gives a larger refund, on generated marinas.
 - That listing one more perk changes no quote for a date before it was used, on generated marinas.
 - That a leaving fee never raises a refund, or lowers it by more than the fee, on generated marinas.
 - That the white space that's refused around a berth's name is Unicode's, by trying every character.

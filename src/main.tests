@@ -195,7 +195,7 @@ test "a statement warns of a waiver that's lost for want of tariffs" with scenar
   })
 }
 
-test "there's no warning if even free nights wouldn't raise the refund" with scenarios {
+test "a statement has no note if even free nights wouldn't raise its refund" with scenarios {
   with_examples(() => {
     expected = """
       Contract from 2026-04-01, leaving on 2026-07-09 after 99 nights

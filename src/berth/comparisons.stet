@@ -59,7 +59,9 @@ pub fn Schedule.dates_around(self, leaving: Date) -> List<Date> {
 }
 
 // What leaving on another date would come to. `difference` is how much more would be refunded.
-type Outcome = priced(refund: Money, difference: Money) | refused(Refusal)
+type Outcome =
+  | priced(refund: Money, difference: Money, missing_tariffs_from: Date?)
+  | refused(Refusal)
 
 data Compared { date: Date, outcome: Outcome }
 
@@ -79,14 +81,16 @@ fn Schedule.compare(self, leaving: Date, others: [Date]) -> List<Compared> fails
     }
   }
 
-  // Each has its own refund and how that differs from the leaving date's, or its own refusal.
+  // Each has its own refund, how that differs from the leaving date's and its own warning of
+  // missing tariffs, or else its own refusal.
   claim if succeeds and @quote(leaving) returns actual {
     every line in result {
       match line.outcome {
-        :priced(refund, difference) => {
+        :priced(refund, difference, missing_tariffs_from) => {
           @quote(line.date) returns quote
             and refund == quote.refund
             and actual.refund + difference == refund
+            and missing_tariffs_from == quote.missing_tariffs_from
         }
         :refused(refusal) => @quote(line.date) fails reason and reason == refusal
       }
@@ -97,8 +101,40 @@ fn Schedule.compare(self, leaving: Date, others: [Date]) -> List<Compared> fails
   dates = in_order(others + [leaving])
   dates.map(date => {
     other = @quote(date) catch refusal { return Compared { date, outcome: :refused(refusal) } }
-    Compared { date, outcome: :priced(other.refund, other.refund - actual.refund) }
+    difference = other.refund - actual.refund
+    Compared { date, outcome: :priced(other.refund, difference, other.missing_tariffs_from) }
   })
+}
+
+// No tariffs that start on or after the first unpriced night could raise a line's refund, unless
+// that line has a warning.
+pub proof fn unmarked_line_loses_nothing(
+  schedule: Schedule,
+  fuller: Schedule,
+  unpriced: Date,
+  leaving: Date,
+  others: [Date],
+) {
+  require fuller.contract == schedule.contract and schedule.is_first_unpriced(unpriced)
+  require every tariff in fuller.tariffs {
+    schedule.tariffs.has(tariff) or tariff.season.first_night >= unpriced
+  }
+
+  claim if schedule.compare(leaving, others) returns lines {
+    every line in lines {
+      if line.outcome is :priced(refund, _, none) and fuller.quote(line.date) returns quote {
+        quote.refund <= refund
+      }
+    }
+  }
+
+  prove every date: Date {
+    if schedule.quote(date) returns first and fuller.quote(date) returns second {
+      first.missing_tariffs_from is not none or second.refund <= first.refund
+    }
+  } by {
+    no_warning_means_nothing_is_lost(schedule, fuller, unpriced, date)
+  }
 }
 
 // Returns each of the dates once, earliest first.
@@ -114,7 +150,8 @@ fn in_order(dates: [Date]) -> List<Date> {
 }
 
 // Returns a table of the refunds on `leaving` and on the other dates, in date order. Only `leaving`
-// has to have a quote. For another date that has none, the table says why.
+// has to have a quote. For another date that has none, the table says why, and one whose own
+// statement has the note about missing tariffs is marked.
 pub fn Schedule.comparison(self, leaving: Date, others: [Date]) -> Text fails Refusal {
   claim never panics
 
@@ -122,8 +159,12 @@ pub fn Schedule.comparison(self, leaving: Date, others: [Date]) -> Text fails Re
   for line in @compare(leaving, others) {
     date = "{line.date}"
     rows.push(match line.outcome {
-      :priced(refund, _) if line.date == leaving => [date, amount(refund), "", "the date given"]
-      :priced(refund, difference) => [date, amount(refund), signed_amount(difference)]
+      :priced(refund, _, _) if line.date == leaving => [date, amount(refund), "", "the date given"]
+      :priced(refund, difference, none) => [date, amount(refund), signed_amount(difference)]
+      :priced(refund, difference, some(night)) => {
+        mark = "could be larger with tariffs from {night}"
+        [date, amount(refund), signed_amount(difference), mark]
+      }
       :refused(refusal) => [date, "", "", "{refusal}"]
     })
   }
