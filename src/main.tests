@@ -1011,6 +1011,111 @@ test "a comparison marks a refund that could be larger with more tariffs" with s
   })
 }
 
+fn with_fee(contract: Str, percent: Str) -> Text {
+  contract.replace(`"perks"`, "\"leaving_fee_percent\": {percent}, \"perks\"")
+}
+
+test "a statement says that a move after leaving can alter its refund" with scenarios {
+  moving = with_fee(contract_with_boats("9.5", [("2026-06-10", "B1", "9.5")]), "10")
+  with_examples(() => {
+    expected = """
+      Contract from 2026-04-01, leaving on 2026-06-01 after 61 nights
+
+      Tariff  First night  Last night  Nights         Price    Charge
+      Season  2026-04-01   2026-05-31      61  1 x 2,000.00  2,000.00
+
+      Stays                                    2,000.00
+      Perks                                        0.00
+      Leaving fee, 10.00% for 304 nights left    399.78
+      Waived, to match leaving on 2026-06-10     -11.83
+      Retained                                 2,387.95
+      Prepaid                                  4,800.00
+      Refund                                   2,412.05
+
+      Note: changes listed from 2026-06-10 on can alter the refund.
+
+      Leaving on    Refund  Difference
+      2026-06-01  2,412.05              the date given
+      2026-06-10  2,412.05        0.00
+
+      """
+    expect leave_with(moving, nights_and_season(), "2026-06-01 --compare 2026-06-10")
+      == CommandResult { stdout: expected }
+
+    unmoved = leave_with(contract_with_fee("10"), nights_and_season(), "2026-06-01")
+    expect unmoved.stdout.contains(" 2,560.66\n\nLeaving on")
+  })
+}
+
+test "the note about changes comes straight under the one about missing tariffs" with scenarios {
+  changes = [("2026-11-01", "B3", "9.5"), ("2026-09-28", "B2", "9.5"), ("2026-05-01", "B1", "9.5")]
+  contract = contract_with_boats("9.5", changes, [late_lift])
+  options = "2026-09-28 --compare 2026-09-19 --compare 2026-09-20 --compare 2026-10-01"
+  with_examples(() => {
+    expected = """
+      Contract from 2026-04-01, leaving on 2026-09-28 after 180 nights
+
+      Tariff  First night  Last night  Nights        Price    Charge
+      Night   2026-04-01   2026-09-27     180  180 x 20.00  3,600.00
+
+      Perk  Used on     Standing    Charge
+      Lift  2026-09-20  not earned  260.00
+
+      Stays     3,600.00
+      Perks       260.00
+      Retained  3,860.00
+      Prepaid   4,800.00
+      Refund      940.00
+
+      Note: the refund could be larger if the nights from 2026-10-01 had tariffs.
+      Note: changes listed from 2026-09-28 on can alter the refund.
+
+      Leaving on    Refund  Difference
+      2026-09-19  1,380.00     +440.00
+      2026-09-20  1,100.00     +160.00  could be larger with tariffs from 2026-10-01
+      2026-09-28    940.00              the date given
+      2026-10-01    880.00      -60.00  could be larger with tariffs from 2026-10-01
+
+      """
+    expect leave_with(contract, [summer_night], options) == CommandResult { stdout: expected }
+  })
+}
+
+test "input that's just short of each slip has no refusal and no note" with scenarios {
+  lift = `{"name": "Lift", "price": 260, "used_on": "2026-05-09", "earned_on": "2026-04-01"}`
+  in_a7 = contract_with_boats("9.5", [("2026-12-05", "B1", "9.5")], [lift])
+  contract = with_fee(in_a7.replace("A7", "Pier 7"), "0")
+  tariffs = [
+    tariff_text("Night", "nightly", 34, ("2026-01-01", "2028-12-31")),
+    tariff_text("Year", "seasonal", 4000, ("2026-04-01", "2027-04-01"), `, "berths": ["pier 7"]`),
+  ]
+  with_examples(() => {
+    expected = """
+      Contract from 2026-04-01, leaving on 2026-12-01 after 244 nights
+
+      Tariff  First night  Last night  Nights         Price    Charge
+      Year    2026-04-01   2026-11-30     244  1 x 4,000.00  4,000.00
+
+      Perk  Used on     Standing  Charge
+      Lift  2026-05-09  earned      0.00
+
+      Stays                                   4,000.00
+      Perks                                       0.00
+      Leaving fee, 0.00% for 121 nights left      0.00
+      Retained                                4,000.00
+      Prepaid                                 4,800.00
+      Refund                                    800.00
+
+      Leaving on  Refund  Difference
+      2026-12-01  800.00              the date given
+      2026-12-06  766.00      -34.00
+
+      """
+    expect leave_with(contract, tariffs, "2026-12-01 --compare 2026-12-06")
+      == CommandResult { stdout: expected }
+  })
+}
+
 const readme: [u8] = embed "../README.md"
 const meter_tariffs_json: [u8] = embed "../examples/tariffs_by_the_meter.json"
 
