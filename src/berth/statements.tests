@@ -1,5 +1,5 @@
 import ./by_hand { Worked, boat_for, fee, perk_payment, tariff_payment }
-import ./marinas { Amount, Marina, When }
+import ./marinas { Amount, Length, Marina, When }
 import ./printed { money, rows, signed_money }
 import ./samples { change, contract, date, lift, tariff, tariff_by_the_meter }
 
@@ -338,5 +338,32 @@ test "a refund has a note or a mark exactly when missing tariffs could raise it"
     is_marked = could_be_larger and leaving != given
     expect lines[index][3..]
       == if is_marked { ["could be larger with tariffs from {unpriced}"] } else { [] }
+  }
+}
+
+// A drawn change seldom alters a waiver, so this adds a move out of a berth that has a season of
+// its own, while a perk is waiting to be earned.
+test "changes from the leaving date on only alter a refund if its statement says so" (
+  marina: Marina,
+  whens: [When; 3],
+  prices: (Amount, Amount),
+  length: Length,
+) {
+  nights = whens.map(when => marina.night(when)).sorted()
+  var agreed = marina.contract()
+  agreed.perks.push(marina.perk("waiting", prices.0, nights[0], nights[2]))
+  agreed.changes.retain(listed => listed.on != nights[1])
+  agreed.changes.push(Change { on: nights[1], berth: "west", boat_length: Meters(length) })
+
+  year = Season { first_night: agreed.starts, last_night: marina.day(365) }
+  in_east = Tariff { ..tariff(:seasonal, marina.money(prices.1)), season: year, berths: ["east"] }
+  schedule = Schedule(agreed, marina.all_tariffs() + [in_east])
+  for leaving in [agreed.starts] + nights {
+    statement = schedule.statement(leaving) catch :no_tariff(_) { continue }
+    if statement.contains("\nNote: changes listed from ") { continue }
+
+    changes = agreed.changes.filter(listed => listed.on < leaving)
+    as_held = Schedule(Contract { ..agreed, changes }, schedule.tariffs)
+    expect as_held.quote(leaving).refund == schedule.quote(leaving).refund
   }
 }
