@@ -11,12 +11,13 @@
 5. Leaving later never gets me a larger refund, under one contract and one list of tariffs.
 6. I'm only charged for perks that I used and hadn't earned.
 7. From any date, a number of monthly payments in a row reaches at least the same day that many months on, or that month's last day if it has no such day.
-8. If my statement has no note, adding tariffs that start on or after the first unpriced night can't raise its refund.
+8. If my statement has no note about missing tariffs, adding tariffs that start on or after the first unpriced night can't raise its refund.
 9. If my statement says only that it matches leaving on another date, that date's refund is the same.
 10. Each of my stays by the meter pays for the longest boat that it covers, and rule 3 holds at those prices.
 11. With one boat all year, every refund is what it would be if each payment had been worked out by hand and entered as a flat price.
 12. The leaving fee on my statement is right to the cent, whatever the annual price.
 13. If another date's line in my comparison has an unmarked refund, adding tariffs that start on or after the first unpriced night can't raise it.
+14. If my statement has no note about changes, taking out those dated on or after leaving can't change its refund.
 
 ## Other rules
 - The night of the leaving date isn't held, so leaving on the first day costs no nights.
@@ -37,7 +38,8 @@
 - The leaving fee is a charge beside the stays and the perks, so the annual price caps all three together. Its line always has the whole fee for the leaving date, and any waiver comes on the next line.
 - A perk's charge vanishes on the day that it's earned, and the leaving fee falls each night. So an owner is never charged more than they would be for staying on until any later date that can be priced, with that date's fee, and the difference is waived.
 - Staying on is priced by the tariffs and changes that are listed, even for nights that were never held. So leaving out a later tariff can lose a waiver, and a change that's dated after leaving can raise or lower the refund.
-- A statement ends with a note exactly when its refund would be larger if the contract's first night that has no tariff, and all those after it, were free. Staying on through free nights lowers the leaving fee too, so a contract with no perks can get one. The note names that night. It changes no figure and no exit code.
+- A statement has the note about missing tariffs exactly when its refund would be larger if the contract's first night that has no tariff, and all those after it, were free. Staying on through free nights lowers the leaving fee too, so a contract with no perks can get one. The note names that night. It changes no figure and no exit code.
+- The note about changes doesn't mean that they did alter the refund. A perk that's "not earned" brings it on even at a price of 0, and a leaving fee that rounds to 0.00 doesn't.
 - A perk is charged if it was used on or before the leaving date. One that's dated later is shown as not used by then, and makes no difference to the refund. So a waiver matches leaving on a later date without any perk that's used meanwhile, and that date's own refund may be smaller. Just where it differs, the waiver's line ends "without later perks".
 - If a perk's `earned_on` is after the contract's last night, no early leaver earns the perk.
 - A `leaving_fee_percent` of null is the same as leaving it out.

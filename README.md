@@ -35,6 +35,10 @@ Another date's line in the comparison is marked exactly when that date's own sta
 
     2026-09-28    940.00     -540.00  could be larger with tariffs from 2026-10-01
 
+Staying on is also priced by the changes that are listed, even if they never happened. If there's a change on or after the leaving date, and the statement has a perk that's "not earned" or a leaving fee above 0.00, a last note gives the date of the earliest such change. It marks no line of the comparison, and neither note changes a figure or the exit code.
+
+    Note: changes listed from 2026-06-10 on can alter the refund.
+
 ### The files
 Both are JSON, as in examples/. Dates are written as 2026-08-14. Prices and lengths in meters have at most two decimal places. An unknown field is refused.
 
@@ -119,7 +123,8 @@ It's the package in src/berth, which only computes on what it's given. To use it
 | Call | What it does |
 |-|-|
 | `Schedule(contract, tariffs)` | Reprices the whole year once, or fails with a `ContractError` |
-| `schedule.quote(leaving)` | Returns the stays, the perk charges, the leaving fee and the refund, or fails with a `Refusal`. Its `missing_tariffs_from` is the date in the statement's note, if there is one |
+| `schedule.quote(leaving)` | Returns the stays, the perk charges, the leaving fee and the refund, or fails with a `Refusal` |
+| `quote.missing_tariffs_from`, `quote.later_changes_from` | The dates in the statement's notes about missing tariffs and about changes. Each is none if there's no such note |
 | `quote.leaving_fee`, `quote.nights_left` | The whole fee, before any waiver, and the nights that it's for. It's 0 if the contract gives no percentage |
 | `quote.mix.stays`, `schedule.perks` | Each stay and each perk has its `price`, which is one payment, and its `charged_length`, which is none for a flat price. The perks are in the contract's order, whatever their standing |
 | `schedule.statement(leaving)` | Writes that quote out as text |
@@ -150,7 +155,8 @@ The refund:
 - What's retained is never negative or above the annual price, and the refund is exactly the rest. It's at least the cost of the stays, unless they cost more than the annual price.
 - Leaving later never gives a larger refund. That's for the same contract and tariffs. Listing another change or tariff can alter a refund, even if it's dated after the leaving date.
 - A waiver names the annual price if that's what is retained. Otherwise it names the first later date until which staying on would cost what is retained. Unless another perk is used by then, leaving on that date has the same refund with nothing waived, since less is owed for perks or the fee is lower.
-- `missing_tariffs_from`, the date in a statement's note, is the contract's first night that has no tariff. It's given exactly when staying on would cost less than what is retained, if that night and all those after it were free. If it isn't given, adding tariffs that start on or after that night can't raise the refund.
+- `missing_tariffs_from`, the date in the note about missing tariffs, is the contract's first night that has no tariff. It's given exactly when staying on would cost less than what is retained, if that night and all those after it were free. If it isn't given, adding tariffs that start on or after that night can't raise the refund.
+- `later_changes_from`, the date in the note about changes, is that of the earliest change on or after the leaving date. It's given exactly when there's such a change, and a perk has been used and not earned or the leaving fee is above 0.00.
 - A date is refused exactly when it's outside the contract's year, or a night that was held has no tariff. The refusal says which, and names the first such night.
 
 Statements and comparisons:
@@ -174,7 +180,7 @@ The library's other calls:
 As each record is read or built: that prices are from 0 to the limit, that `leaving_fee_percent` is from 0 to 100, that a tariff or a perk has just one kind of price, and only has `round_up_to` or `min_charged_length` if that's by the meter, that a boat's length and `round_up_to` are above 0, that `min_charged_length` and a tariff's limits on length aren't negative, that a season's dates and a tariff's lengths are in order, and that a contract starts before the year 9999. Reading a record that breaks one of these fails, but building one in code panics, so check your own users' input first.
 
 ## What's only tested
-- The printed text, apart from a waiver's words. That includes its figures, each perk's line, the leaving fee's line and the column "By the meter". Statements and comparisons for generated marinas are read back, to check that they list each held night once, show the payments, charged lengths and leaving fee that are worked out by hand, add up to their totals, word a waiver truly, with "without later perks" where its date's own refund differs, and show each date's own refund, difference and mark. The layout and the wording of errors are only checked on fixed examples.
+- The printed text, apart from a waiver's words. That includes its figures, each perk's line, the leaving fee's line and the column "By the meter". Statements and comparisons for generated marinas are read back, to check that they list each held night once, show the payments, charged lengths and leaving fee that are worked out by hand, add up to their totals, end with the right notes, word a waiver truly, with "without later perks" where its date's own refund differs, and show each date's own refund, difference and mark. The layout and the wording of errors are only checked on fixed examples.
 - That the claims mean what NOTES.md says. A separate, slow model checks the charges, refund, waiver and refusal for every date of a generated marina's year, and the date on which the refund runs out. Those years include plain and leap Februaries, seasons and perks that reach outside the contract, both kinds of price, and contracts with and without a leaving fee.
 - That a statement has its note about missing tariffs, and another date's line its mark, exactly when a free tariff from that night on really gives a larger refund, on generated marinas.
 - That listing one more perk changes no quote for a date before it was used, on generated marinas.

@@ -3,8 +3,8 @@
 
 pub module
 
-part comparisons, contracts, fees, missing_tariffs, mixes, perks, rates, refunds, runs
-part statements, tariffs, mix_proofs, one_boat
+part comparisons, contracts, fees, later_changes, missing_tariffs, mixes, perks, rates, refunds
+part runs, statements, tariffs, mix_proofs, one_boat
 
 must only panic explicitly
 

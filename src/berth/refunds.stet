@@ -29,7 +29,8 @@ pub type Schedule {
 // retains the cost of the mix, the perk charges and the leaving fee, less anything waived, for
 // which `cap` is the reason. The fee is 0 if the contract gives none. `missing_tariffs_from` is the
 // contract's first night that has no tariff, if the refund would be larger were that night and all
-// those after it free.
+// those after it free. `later_changes_from` is the date of the earliest change on or after
+// `leaving`, if a perk is owed or the fee is above 0, since such changes can then alter the refund.
 pub data Quote {
   leaving: Date,
   nights_held: Size,
@@ -42,6 +43,7 @@ pub data Quote {
   retained: Money,
   refund: Money,
   missing_tariffs_from: Date?,
+  later_changes_from: Date?,
 }
 
 // Staying until a `later_date`, and using no more perks, would cost less than leaving on this one,
@@ -145,12 +147,23 @@ pub fn Schedule.quote(self, leaving: Date) -> Quote fails Refusal {
 
   claim if succeeds and result.missing_tariffs_from is some(date) { @is_first_unpriced(date) }
 
+  // The owner is told of the next change exactly when they have a charge that could be waived.
+  claim if succeeds {
+    (result.later_changes_from is not none)
+      == has_change_to_note(@contract, leaving, result.leaving_fee)
+  }
+
+  claim if succeeds and result.later_changes_from is some(date) {
+    is_next_change(@contract, leaving, date)
+  }
+
   proof paid_nights_have_tariffs(@mixes[@mixes.size - 1], @mixes.size - 1, @tariffs, @nights)
   if leaving < @contract.starts { fail :before_start(@contract.starts) }
   if leaving >= @contract.ends() { fail :not_early(@contract.ends()) }
   nights_held = Size(time.days_between(@contract.starts, leaving))
   mix = @mixes.get(nights_held) else fail :no_tariff(@nights[@mixes.size - 1])
   perk_charges = @perk_charges[nights_held]
+  fee = @leaving_fee(nights_held)
 
   (retained, cap) = @capped_charges(nights_held)
   waived = @charges(nights_held) - retained
@@ -162,12 +175,13 @@ pub fn Schedule.quote(self, leaving: Date) -> Quote fails Refusal {
     nights_left: @nights.size - nights_held,
     mix,
     perk_charges,
-    leaving_fee: @leaving_fee(nights_held),
+    leaving_fee: fee,
     waived,
     cap,
     retained,
     refund,
     missing_tariffs_from,
+    later_changes_from: @contract.later_changes_from(leaving, fee),
   }
 }
 
@@ -304,15 +318,22 @@ pub proof fn waiver_matches_its_date(schedule: Schedule, leaving: Date) {
     )
 
     if every perk in schedule.contract.perks { not (leaving < perk.used_on <= date) } {
-      prove every later in second.nights_held..min(schedule.mixes.size, schedule.nights.size) {
-        schedule.charges_until(first.nights_held, later)
-          == schedule.charges_until(second.nights_held, later)
-      } by {
-        // Without this step, the search takes far longer.
-        prove schedule.nights[first.nights_held].date == leaving
-          and schedule.nights[second.nights_held].date == date
-          and date <= schedule.nights[later].date
-      }
+      staying_on_costs_the_same(schedule, leaving, first.nights_held, date, second.nights_held)
     }
+  }
+}
+
+// If no perk is used between two dates, staying on past both costs the same from either.
+proof fn staying_on_costs_the_same(schedule: Schedule, from: Date, held: Int, to: Date, more: Int) {
+  require held == time.days_between(schedule.contract.starts, from)
+  require more == time.days_between(schedule.contract.starts, to) and 0 <= held <= more
+  require every perk in schedule.contract.perks { not (from < perk.used_on <= to) }
+  claim every later in more..min(schedule.mixes.size, schedule.nights.size) {
+    schedule.charges_until(held, later) == schedule.charges_until(more, later)
+  } by {
+    // Without this step, the search takes far longer.
+    prove schedule.nights[held].date == from
+      and schedule.nights[more].date == to
+      and to <= schedule.nights[later].date
   }
 }

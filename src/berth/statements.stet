@@ -14,11 +14,22 @@ pub fn Schedule.statement(self, leaving: Date) -> Text fails Refusal {
   if quote.nights_held > 0 { sections.push(@stay_table(quote.mix, quote.nights_held)) }
   if not @perks.is_empty() { sections.push(perk_table(@perks, leaving)) }
   sections.push(@total_table(quote))
+  notes = notes_on(quote)
+  if not notes.is_empty() { sections.push(notes) }
+  sections.join("\n")
+}
+
+fn notes_on(quote: Quote) -> Text {
+  var notes = ""
   if quote.missing_tariffs_from is some(date) {
-    sections.push("Note: the refund could be larger if the nights from {date} had tariffs.\n")
+    notes.add("Note: the refund could be larger if the nights from {date} had tariffs.\n")
   }
 
-  sections.join("\n")
+  if quote.later_changes_from is some(date) {
+    notes.add("Note: changes listed from {date} on can alter the refund.\n")
+  }
+
+  notes
 }
 
 // Stays that follow each other share a line if they have one tariff and one charged length.

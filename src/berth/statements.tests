@@ -248,11 +248,22 @@ fn expect_to_add_up(marina: Marina, schedule: Schedule, leaving: Date) {
     read_perks(sections.remove(0), agreed, leaving)
   }
 
-  expect noted_night(statement) == quote.missing_tariffs_from
-  if quote.missing_tariffs_from is not none { _ = sections.pop() }
+  read_totals(sections.remove(0), stays, perks, schedule, quote)
 
-  [totals] = sections else panic("only the totals are left")
-  read_totals(totals, stays, perks, schedule, quote)
+  can_be_waived = quote.leaving_fee > 0 or statement.contains("  not earned  ")
+  next_change = agreed.changes.filter(listed => listed.on >= leaving).min_by(listed => listed.on)
+  expect quote.later_changes_from == if can_be_waived { next_change?.on } else { none }
+
+  var notes = ""
+  if quote.missing_tariffs_from is some(night) {
+    notes.add("Note: the refund could be larger if the nights from {night} had tariffs.\n")
+  }
+
+  if quote.later_changes_from is some(on) {
+    notes.add("Note: changes listed from {on} on can alter the refund.\n")
+  }
+
+  expect sections == if notes.is_empty() { [] } else { [notes] }
 }
 
 test "a statement lists each held night once, and adds up" (marina: Marina, whens: [When; 4]) {
@@ -288,10 +299,10 @@ test "a waiver's wording is true of the date that it names" (
   }
 }
 
-// Returns the date that a statement's note names, if it ends with one.
+// Returns the date in a statement's note about missing tariffs, if it has one.
 fn noted_night(statement: Str) -> Date? {
   (_, note) = statement.cut_text("\n\nNote: the refund could be larger if the nights from ")
-  note.map(rest => date(rest.strip_suffix(" had tariffs.\n") else panic("the note comes last")))
+  note.map(rest => date(rest.cut_text(" had tariffs.\n").0))
 }
 
 // Returns the tariffs with their seasons cut off before `night`.

@@ -1,0 +1,26 @@
+import ./samples { change, contract, date, lift, tariff }
+
+// A contract for 2026 at 1,000 with nights at 1, and changes that aren't listed in order.
+fn noted(leaving: Str, perks: [Perk], leaving_fee_percent: Percent? = none) -> Date? {
+  changes = ["2026-12-31", "2026-03-01", "2026-06-01"].map(on => change(on, "B2", 10))
+  agreed = Contract { ..contract("2026-01-01", 1000), changes, perks, leaving_fee_percent }
+  Schedule(agreed, [tariff(:nightly, 1)]).quote(date(leaving)).later_changes_from
+}
+
+test "a quote has the earliest change on or after its leaving date" {
+  expect noted(each("2026-01-01", "2026-03-01"), [], 10) == date("2026-03-01")
+  expect noted("2026-03-02", [], 10) == date("2026-06-01")
+  expect noted("2026-12-31", [], 10) == date("2026-12-31")
+}
+
+test "a later change is noted while a perk isn't earned, even a free one" {
+  perks = [lift(each(0, 150), "2026-02-01", "2026-02-10")]
+  expect noted(each("2026-02-01", "2026-02-09"), perks) == date("2026-03-01")
+  expect noted(each("2026-01-31", "2026-02-10"), perks) is none
+}
+
+test "a later change isn't noted for a fee that comes to 0.00" {
+  expect noted("2026-01-01", [], 0) is none
+  expect noted("2026-01-01", [], 0.01) == date("2026-03-01")
+  expect noted("2026-12-31", [], 0.01) is none
+}
