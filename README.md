@@ -156,7 +156,7 @@ The refund:
 - Leaving later never gives a larger refund. That's for the same contract and tariffs. Listing another change or tariff can alter a refund, even if it's dated after the leaving date.
 - A waiver names the annual price if that's what is retained. Otherwise it names the first later date until which staying on would cost what is retained. Unless another perk is used by then, leaving on that date has the same refund with nothing waived, since less is owed for perks or the fee is lower.
 - `missing_tariffs_from`, the date in the note about missing tariffs, is the contract's first night that has no tariff. It's given exactly when staying on would cost less than what is retained, if that night and all those after it were free. If it isn't given, adding tariffs that start on or after that night can't raise the refund.
-- `later_changes_from`, the date in the note about changes, is that of the earliest change on or after the leaving date. It's given exactly when there's such a change, and a perk has been used and not earned or the leaving fee is above 0.00.
+- `later_changes_from`, the date in the note about changes, is that of the earliest change on or after the leaving date. It's given exactly when there's such a change, and a perk has been used and not earned or the leaving fee is above 0.00. If it isn't given, the contract without its changes from that leaving date on has the same refund, so long as it's still within the limits on prices and lengths.
 - A date is refused exactly when it's outside the contract's year, or a night that was held has no tariff. The refusal says which, and names the first such night.
 
 Statements and comparisons:
