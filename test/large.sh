@@ -81,6 +81,8 @@ expect_line '^Retained +2,731,974,441\.11$'
 "$PROGRAM" earning.json short.json --leaving 2028-12-01 --all-dates > out
 expect_line '^Stays +6,600\.00$'
 expect_line '^Note: the refund could be larger if the nights from 2028-12-01 had tariffs\.$'
+expect_line '^Note: changes listed from 2028-12-01 on can alter the refund\.$'
+expect_line '^2028-11-30 .* could be larger with tariffs from 2028-12-01$'
 
 # Each month pays for the boat of its first night, rounded up, and each perk for 14 m.
 "$PROGRAM" shrinking.json metered.json --leaving 2028-12-31 --all-dates > out
