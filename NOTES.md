@@ -1,7 +1,7 @@
 # Notes
 
 ## Open questions about the spec
-- Is it right that part of a leaving fee can be waived? The fee falls each night, while a week, a month or a season that's been begun costs no more. Charging it in full would then give a larger refund for leaving later, which SPEC.md forbids (rule 5). So the statement shows the whole fee, and waives whatever staying on would have saved, as it does for a perk. With 10% of 4,800.00 from 1 April 2026 and months at 590.00, an owner who leaves on 20 July has a fee of 335.34, and 15.78 is waived to match 1 August. A harbormaster who takes the whole fee off by hand gets a smaller refund on such dates.
+None.
 
 ## Rules that must always hold
 1. Every night that I held the berth is paid for, once, and no other night is.
@@ -36,6 +36,7 @@
 - Berth names that differ only in the case of the letters A to Z are the same berth, in the contract, its changes and the tariffs. Any other difference makes another berth. Names are printed as they were typed.
 - White space at either end of a berth's name is refused even if that berth is never held, or its tariff is never used. It means Unicode's White_Space characters, which include the no-break space but not the zero-width ones, such as U+200B. An empty name is allowed.
 - The leaving fee is a charge beside the stays and the perks, so the annual price caps all three together. Its line always has the whole fee for the leaving date, and any waiver comes on the next line.
+- Part of a leaving fee may be waived. It falls each night, while a week, a month or a season that's been begun costs no more, so charging it in full would break rule 5.
 - A perk's charge vanishes on the day that it's earned, and the leaving fee falls each night. So an owner is never charged more than they would be for staying on until any later date that can be priced, with that date's fee, and the difference is waived.
 - Staying on is priced by the tariffs and changes that are listed, even for nights that were never held. So leaving out a later tariff can lose a waiver, and a change that's dated after leaving can raise or lower the refund.
 - A statement has the note about missing tariffs exactly when its refund would be larger if the contract's first night that has no tariff, and all those after it, were free. Staying on through free nights lowers the leaving fee too, so a contract with no perks can get one. The note names that night. It changes no figure and no exit code.
