@@ -58,6 +58,9 @@ These slips aren't refused, and each can change the refund:
 - "c2" and "C2" are the same berth, but a misspelling such as "C 2" or "C02" goes unnoticed, and loses the tariffs that list the real one.
 - An empty list of `berths` means all of them.
 - A lift that's taken on the way out must be dated no later than the leaving date to be charged.
+- A season that still has last year's dates doesn't repeat, so its tariff is lost for this year's nights.
+- Where tariffs overlap by mistake, as when a `max_length` is left off or an old price is still in season, the cheaper one wins.
+- A perk that's entered twice is charged twice.
 
 ### Prices by the meter
 A tariff or a perk may give `price_per_meter` in place of `price`, and the two kinds may be mixed. With it, these may be given too:
