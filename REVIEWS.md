@@ -46,3 +46,9 @@ None of these breaks a rule in SPEC.md, README.md or NOTES.md. The numbers go on
 16. **A comparison can show too low a refund with no note.** Take only nights at 20.00 to 30 September, and a lift at 260.00 that's used on 20 September and earned on 2 October. The statement for 14 September has no note, and compares 28 September at 940.00. That date's own statement has the note, and with October's nights listed it refunds 1,120.00.
 17. **A program that uses the library can lose a misspelled field.** The command refuses one, but a caller has to use `json.decode_strict` for that, which README.md doesn't say. With `json.decode`, `"leaving_fee_percentage": 10` is skipped. At 590.00 a month, leaving on 1 August then refunds 2,440.00 in place of 2,120.44.
 18. **Long lists of berths slow down seasonal tariffs.** Three year-long seasons that each list 1,000 berths take 0.4 s, or 1.3 s if the contract types its berth in another case. A hundred that each list 2,000 take 19 s, or 98 s. That needs all hundred to be permitted for one boat, which is unlikely in a real marina.
+
+## 2027-01-07, the owner's answers
+- Case 1: part of a leaving fee may be waived.
+- Cases 2 and 16: the figures stay, and the statement now has a note, or the comparison's line a mark.
+- Cases 4, 7 and 13: white space at either end of a berth's name, an `earned_on` before the contract starts and a seasonal tariff of more than 366 nights are now refused.
+- The other cases, and the rest of 4 and 7, stand as they're answered above.
