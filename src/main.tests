@@ -5,18 +5,34 @@ import server/scenarios { CommandResult, run_command, write_file }
 const contract_json: [u8] = embed "../examples/contract.json"
 const tariffs_json: [u8] = embed "../examples/tariffs.json"
 
+// Runs the command on a machine that has just these files.
+pub fn run_on(files: [(Str, [u8])], arguments: Str) -> CommandResult {
+  var outcome: CommandResult? = none
+  scenarios.run(main, autostart: false, files: files, () => { outcome = run_command(arguments) })
+  outcome else panic("the command was run")
+}
+
+// Runs the command on the files "contract" and "tariffs". `options` begins with the leaving date.
+pub fn leave(contract: Str, tariffs: [Text], options: Str) -> CommandResult {
+  list = "[{tariffs.join(", ")}]"
+  files = [("contract", contract.bytes), ("tariffs", list.bytes)]
+  run_on(files, "contract tariffs --leaving {options}")
+}
+
 fn with_examples(scene: fn()) {
   files = [("contract", contract_json), ("tariffs", tariffs_json)]
   scenarios.run(main, autostart: false, files: files, scene)
 }
 
-fn leave(options: Str) -> CommandResult { run_command("contract tariffs --leaving {options}") }
+fn leave_examples(options: Str) -> CommandResult {
+  run_command("contract tariffs --leaving {options}")
+}
 
 // Runs the command on these files in place of the examples.
 fn leave_with(contract: Str, tariffs: [Text], options: Str) -> CommandResult {
   write_file("contract", contract)
   write_file("tariffs", "[{tariffs.join(", ")}]")
-  leave(options)
+  leave_examples(options)
 }
 
 // `more` holds any further fields, each after a comma.
@@ -36,7 +52,7 @@ fn tariff_text(name: Str, term: Str, price: Int, season: (Str, Str), more: Str =
 
 const month_tariff: Text = tariff_text("Month", "monthly", 400, ("2026-01-01", "2029-12-31"))
 
-fn refused(exit_code: u8, message: Str) -> CommandResult {
+pub fn refused(exit_code: u8, message: Str) -> CommandResult {
   CommandResult { exit_code, stderr: "berth-refund: {message}\n" }
 }
 
@@ -72,85 +88,30 @@ test "an owner sells up in August" with scenarios {
       2026-12-11      0.00   -1,380.00
 
       """
-    expect leave("2026-08-14") == CommandResult { stdout: expected }
+    expect leave_examples("2026-08-14") == CommandResult { stdout: expected }
   })
 }
 
 test "--compare chooses the other dates" with scenarios {
   with_examples(() => {
-    expect leave("2026-08-14 --compare 2026-10-01 --compare 2026-04-01").stdout.ends_with("""
-      Leaving on    Refund  Difference
-      2026-04-01  4,800.00   +3,420.00
-      2026-08-14  1,380.00              the date given
-      2026-10-01    890.00     -490.00
+    expect leave_examples("2026-08-14 --compare 2026-10-01 --compare 2026-04-01").stdout
+      .ends_with("""
+        Leaving on    Refund  Difference
+        2026-04-01  4,800.00   +3,420.00
+        2026-08-14  1,380.00              the date given
+        2026-10-01    890.00     -490.00
 
-      """)
+        """)
   })
 }
 
 test "--all-dates compares the whole year" with scenarios {
   with_examples(() => {
-    output = leave("2026-08-14 --all-dates").stdout
+    output = leave_examples("2026-08-14 --all-dates").stdout
     (_, some(rows)) = output.cut_text("Difference\n") else panic("there's no comparison")
     expect rows.lines().size == 365
     expect rows.starts_with("2026-04-01  4,800.00") and rows.contains("\n2027-03-31      0.00")
-    expect leave("2026-08-14 --all-dates --compare 2026-10-01").exit_code == 2
-  })
-}
-
-test "two months from the last day of October are charged as two" with scenarios {
-  with_examples(() => {
-    others = "--compare 2026-11-30 --compare 2026-12-01 --compare 2027-01-01 --compare 2027-03-31"
-    expected = """
-      Contract from 2026-10-31, leaving on 2026-12-31 after 61 nights
-
-      Tariff  First night  Last night  Nights       Price  Charge
-      Month   2026-10-31   2026-12-30      61  2 x 400.00  800.00
-
-      Stays       800.00
-      Perks         0.00
-      Retained    800.00
-      Prepaid   4,000.00
-      Refund    3,200.00
-
-      Leaving on    Refund  Difference
-      2026-11-30  3,600.00     +400.00
-      2026-12-01  3,200.00        0.00
-      2026-12-31  3,200.00              the date given
-      2027-01-01  2,800.00     -400.00
-      2027-03-31  2,000.00   -1,200.00
-
-      """
-    expect leave_with(contract_text("2026-10-31", 4000), [month_tariff], "2026-12-31 {others}")
-      == CommandResult { stdout: expected }
-  })
-}
-
-test "a month from 28 February runs to 31 March, except in a leap year" with scenarios {
-  (starts, last_night, nights, ends, day_after) = each(
-    ("2027-02-28", "2027-03-30", 31, "2027-03-31", "2027-04-01"),
-    ("2028-02-28", "2028-03-27", 29, "2028-03-28", "2028-03-29"),
-  )
-  with_examples(() => {
-    expected = """
-      Contract from {starts}, leaving on {ends} after {nights} nights
-
-      Tariff  First night  Last night  Nights       Price  Charge
-      Month   {starts}   {last_night}      {nights}  1 x 400.00  400.00
-
-      Stays       400.00
-      Perks         0.00
-      Retained    400.00
-      Prepaid   4,000.00
-      Refund    3,600.00
-
-      Leaving on    Refund  Difference
-      {ends}  3,600.00              the date given
-      {day_after}  3,200.00     -400.00
-
-      """
-    expect leave_with(contract_text(starts, 4000), [month_tariff], "{ends} --compare {day_after}")
-      == CommandResult { stdout: expected }
+    expect leave_examples("2026-08-14 --all-dates --compare 2026-10-01").exit_code == 2
   })
 }
 
@@ -226,13 +187,13 @@ test "the examples only need a warning without their winter tariffs" with scenar
   with_examples(() => {
     earned = `"2026-05-09", "earned_on": "2026-10-02"`
     write_file("contract", contract_json.replace(`"2026-05-09"`, earned))
-    expect leave("2026-09-30").stdout.contains(" 1,128.00\n\nLeaving on")
+    expect leave_examples("2026-09-30").stdout.contains(" 1,128.00\n\nLeaving on")
 
     // This moves the winter tariffs beyond the contract's year.
     next_winter = tariffs_json.replace("2027-03-31", "2028-03-31")
     write_file("tariffs", next_winter.replace("2026-10-01", "2027-10-01"))
     note = "Note: the refund could be larger if the nights from 2026-10-01 had tariffs."
-    expect leave("2026-09-30").stdout.contains(" 890.00\n\n{note}\n\nLeaving on")
+    expect leave_examples("2026-09-30").stdout.contains(" 890.00\n\n{note}\n\nLeaving on")
   })
 }
 
@@ -268,36 +229,6 @@ test "a waiver says so if its date only matches without later perks" with scenar
   })
 }
 
-test "a berth that's typed in another case keeps its tariffs" with scenarios {
-  winter = ("2026-10-01", "2027-03-31")
-  tariffs = [
-    tariff_text("Winter month", "monthly", 340, winter),
-    tariff_text("Inner basin", "seasonal", 1400, winter, `, "berths": ["C1", "C2"]`),
-  ]
-  contract = contract_text("2026-10-01", 4800, "c2")
-  with_examples(() => {
-    expected = """
-      Contract from 2026-10-01, leaving on 2027-03-25 after 175 nights
-
-      Tariff       First night  Last night  Nights         Price    Charge
-      Inner basin  2026-10-01   2027-03-24     175  1 x 1,400.00  1,400.00
-
-      Stays     1,400.00
-      Perks         0.00
-      Retained  1,400.00
-      Prepaid   4,800.00
-      Refund    3,400.00
-
-      Leaving on    Refund  Difference
-      2027-02-01  3,440.00      +40.00
-      2027-03-25  3,400.00              the date given
-
-      """
-    expect leave_with(contract, tariffs, "2027-03-25 --compare 2027-02-01")
-      == CommandResult { stdout: expected }
-  })
-}
-
 test "a berth is printed as it was typed" with scenarios {
   with_examples(() => {
     expect leave_with(contract_text("2026-10-01", 4800, "Quay c2"), [], "2026-10-02")
@@ -307,11 +238,12 @@ test "a berth is printed as it was typed" with scenarios {
 
 test "a date that has no refund exits with 1" with scenarios {
   with_examples(() => {
-    expect leave("2026-03-31") == refused(1, "the contract doesn't start until 2026-04-01")
-    expect leave("2027-04-01") == refused(1, "the contract runs its full year on 2027-04-01")
+    expect leave_examples("2026-03-31") == refused(1, "the contract doesn't start until 2026-04-01")
+    expect leave_examples("2027-04-01")
+      == refused(1, "the contract runs its full year on 2027-04-01")
 
     write_file("contract", contract_json.replace("11.2", "13.5"))
-    expect leave("2026-08-14")
+    expect leave_examples("2026-08-14")
       == refused(1, "no tariff covers the night of 2026-06-20 for a 13.50 m boat in berth C2")
   })
 }
@@ -327,7 +259,7 @@ test "a mistake in the contract exits with 2" with scenarios {
   )
   with_examples(() => {
     write_file("contract", contract_json.replace(right, wrong))
-    expect leave("2026-08-14") == refused(2, "contract: {message}")
+    expect leave_examples("2026-08-14") == refused(2, "contract: {message}")
   })
 }
 
@@ -344,7 +276,7 @@ test "a mistake in the tariffs exits with 2" with scenarios {
   )
   with_examples(() => {
     write_file("tariffs", tariffs_json.replace(right, wrong))
-    expect leave("2026-08-14") == refused(2, "tariffs: {message}")
+    expect leave_examples("2026-08-14") == refused(2, "tariffs: {message}")
   })
 }
 
@@ -371,11 +303,11 @@ test "a mistake in how a tariff or a perk is priced exits with 2" with scenarios
   (fields, message) = each(pricing_mistakes)
   with_examples(() => {
     write_file("tariffs", tariffs_json.replace(`, "price": 34.00`, fields))
-    expect leave("2026-08-14") == refused(2, "tariffs: \"[0]{message}")
+    expect leave_examples("2026-08-14") == refused(2, "tariffs: \"[0]{message}")
 
     write_file("tariffs", tariffs_json)
     write_file("contract", contract_json.replace(`, "price": 260.00`, fields))
-    expect leave("2026-08-14") == refused(2, "contract: \"perks[0]{message}")
+    expect leave_examples("2026-08-14") == refused(2, "contract: \"perks[0]{message}")
   })
 }
 
@@ -670,11 +602,11 @@ test "a perk that's too large for its boat exits with 2, on one line" with scena
   with_examples(() => {
     costly = contract_json.replace(`"price": 85.00`, `"price_per_meter": 200000000000`)
     write_file("contract", costly)
-    expect leave("2026-04-05")
+    expect leave_examples("2026-04-05")
       == refused(2, `contract: the perk "Hull wash" has a payment above 1,000,000,000,000.00`)
 
     write_file("contract", costly.replace("Hull wash", `Hull\nwash`))
-    expect leave("2026-04-05").stderr.lines().size == 1
+    expect leave_examples("2026-04-05").stderr.lines().size == 1
   })
 }
 
@@ -1139,6 +1071,6 @@ test "the README's price list by the meter runs as shown" with scenarios {
 test "the README's leaving fee runs as shown" with scenarios {
   with_examples(() => {
     write_file("contract", contract_json.replace(`"perks"`, `"leaving_fee_percent": 10, "perks"`))
-    expect is_shown_in_readme(leave("2026-08-14").stdout.split_text("\n\n").list()[3])
+    expect is_shown_in_readme(leave_examples("2026-08-14").stdout.split_text("\n\n").list()[3])
   })
 }
