@@ -117,118 +117,6 @@ test "--all-dates compares the whole year" with scenarios {
 
 const summer = ("2026-04-01", "2026-09-30")
 
-const summer_tariffs: List<Text> = [
-  tariff_text("Summer night", "nightly", 34, summer),
-  tariff_text("Summer season", "seasonal", 3650, summer),
-]
-
-fn lift_earned_in_october() -> Text {
-  lift = `{"name": "Lift ashore", "price": 260, "used_on": "2026-05-09", "earned_on": "2026-10-02"}`
-  contract_text("2026-04-01", 4800, more: ", \"perks\": [{lift}]")
-}
-
-test "a statement warns of a waiver that's lost for want of tariffs" with scenarios {
-  with_examples(() => {
-    expected = """
-      Contract from 2026-04-01, leaving on 2026-09-30 after 182 nights
-
-      Tariff         First night  Last night  Nights         Price    Charge
-      Summer season  2026-04-01   2026-09-29     182  1 x 3,650.00  3,650.00
-
-      Perk         Used on     Standing    Charge
-      Lift ashore  2026-05-09  not earned  260.00
-
-      Stays     3,650.00
-      Perks       260.00
-      Retained  3,910.00
-      Prepaid   4,800.00
-      Refund      890.00
-
-      Note: the refund could be larger if the nights from 2026-10-01 had tariffs.
-
-      Leaving on  Refund  Difference
-      2026-09-30  890.00              the date given
-      2026-10-01  890.00        0.00  could be larger with tariffs from 2026-10-01
-
-      """
-    expect leave_with(lift_earned_in_october(), summer_tariffs, "2026-09-30 --compare 2026-10-01")
-      == CommandResult { stdout: expected }
-  })
-}
-
-test "a statement has no note if even free nights wouldn't raise its refund" with scenarios {
-  with_examples(() => {
-    expected = """
-      Contract from 2026-04-01, leaving on 2026-07-09 after 99 nights
-
-      Tariff        First night  Last night  Nights       Price    Charge
-      Summer night  2026-04-01   2026-07-08      99  99 x 34.00  3,366.00
-
-      Perk         Used on     Standing    Charge
-      Lift ashore  2026-05-09  not earned  260.00
-
-      Stays     3,366.00
-      Perks       260.00
-      Retained  3,626.00
-      Prepaid   4,800.00
-      Refund    1,174.00
-
-      Leaving on    Refund  Difference
-      2026-07-09  1,174.00              the date given
-      2026-07-10  1,140.00      -34.00  could be larger with tariffs from 2026-10-01
-
-      """
-    expect leave_with(lift_earned_in_october(), summer_tariffs, "2026-07-09 --compare 2026-07-10")
-      == CommandResult { stdout: expected }
-  })
-}
-
-test "the examples only need a warning without their winter tariffs" with scenarios {
-  with_examples(() => {
-    earned = `"2026-05-09", "earned_on": "2026-10-02"`
-    write_file("contract", contract_json.replace(`"2026-05-09"`, earned))
-    expect leave_examples("2026-09-30").stdout.contains(" 1,128.00\n\nLeaving on")
-
-    // This moves the winter tariffs beyond the contract's year.
-    next_winter = tariffs_json.replace("2027-03-31", "2028-03-31")
-    write_file("tariffs", next_winter.replace("2026-10-01", "2027-10-01"))
-    note = "Note: the refund could be larger if the nights from 2026-10-01 had tariffs."
-    expect leave_examples("2026-09-30").stdout.contains(" 890.00\n\n{note}\n\nLeaving on")
-  })
-}
-
-test "a waiver says so if its date only matches without later perks" with scenarios {
-  wash = `{"name": "Hull wash", "price": 85, "used_on": "2026-05-10", "earned_on": "2026-07-01"}`
-  tow = `{"name": "Tow", "price": 120, "used_on": "2026-07-01"}`
-  contract = contract_text("2026-04-01", 4800, more: ", \"perks\": [{wash}, {tow}]")
-  with_examples(() => {
-    expected = """
-      Contract from 2026-04-01, leaving on 2026-06-30 after 90 nights
-
-      Tariff        First night  Last night  Nights       Price    Charge
-      Summer night  2026-04-01   2026-06-29      90  90 x 34.00  3,060.00
-
-      Perk       Used on     Standing          Charge
-      Hull wash  2026-05-10  not earned         85.00
-      Tow        2026-07-01  not used by then    0.00
-
-      Stays                                                       3,060.00
-      Perks                                                          85.00
-      Waived, to match leaving on 2026-07-01 without later perks    -51.00
-      Retained                                                    3,094.00
-      Prepaid                                                     4,800.00
-      Refund                                                      1,706.00
-
-      Leaving on    Refund  Difference
-      2026-06-30  1,706.00              the date given
-      2026-07-01  1,586.00     -120.00
-
-      """
-    expect leave_with(contract, summer_tariffs, "2026-06-30 --compare 2026-07-01")
-      == CommandResult { stdout: expected }
-  })
-}
-
 test "a berth is printed as it was typed" with scenarios {
   with_examples(() => {
     expect leave_with(contract_text("2026-10-01", 4800, "Quay c2"), [], "2026-10-02")
@@ -450,112 +338,8 @@ test "a perk that's earned before the contract starts exits with 2" with scenari
   })
 }
 
-const late_lift =
-  `{"name": "Lift", "price": 260, "used_on": "2026-09-20", "earned_on": "2026-10-02"}`
-
-const summer_night: Text = tariff_text("Night", "nightly", 20, summer)
-
-test "a comparison marks a refund that could be larger with more tariffs" with scenarios {
-  contract = contract_with_boats("9.5", [], [late_lift])
-  options = "2026-09-14 --compare 2026-09-19 --compare 2026-09-28"
-  with_examples(() => {
-    expected = """
-      Contract from 2026-04-01, leaving on 2026-09-14 after 166 nights
-
-      Tariff  First night  Last night  Nights        Price    Charge
-      Night   2026-04-01   2026-09-13     166  166 x 20.00  3,320.00
-
-      Perk  Used on     Standing          Charge
-      Lift  2026-09-20  not used by then    0.00
-
-      Stays     3,320.00
-      Perks         0.00
-      Retained  3,320.00
-      Prepaid   4,800.00
-      Refund    1,480.00
-
-      Leaving on    Refund  Difference
-      2026-09-14  1,480.00              the date given
-      2026-09-19  1,380.00     -100.00
-      2026-09-28    940.00     -540.00  could be larger with tariffs from 2026-10-01
-
-      """
-    expect leave_with(contract, [summer_night], options) == CommandResult { stdout: expected }
-
-    october = tariff_text("October night", "nightly", 20, ("2026-10-01", "2026-10-31"))
-    expect leave_with(contract, [summer_night, october], options).stdout
-      .ends_with("2026-09-28  1,120.00     -360.00\n")
-  })
-}
-
 fn with_fee(contract: Str, percent: Str) -> Text {
   contract.replace(`"perks"`, "\"leaving_fee_percent\": {percent}, \"perks\"")
-}
-
-test "a statement says that a move after leaving can alter its refund" with scenarios {
-  moving = with_fee(contract_with_boats("9.5", [("2026-06-10", "B1", "9.5")]), "10")
-  with_examples(() => {
-    expected = """
-      Contract from 2026-04-01, leaving on 2026-06-01 after 61 nights
-
-      Tariff  First night  Last night  Nights         Price    Charge
-      Season  2026-04-01   2026-05-31      61  1 x 2,000.00  2,000.00
-
-      Stays                                    2,000.00
-      Perks                                        0.00
-      Leaving fee, 10.00% for 304 nights left    399.78
-      Waived, to match leaving on 2026-06-10     -11.83
-      Retained                                 2,387.95
-      Prepaid                                  4,800.00
-      Refund                                   2,412.05
-
-      Note: changes listed from 2026-06-10 on can alter the refund.
-
-      Leaving on    Refund  Difference
-      2026-06-01  2,412.05              the date given
-      2026-06-10  2,412.05        0.00
-
-      """
-    expect leave_with(moving, nights_and_season(), "2026-06-01 --compare 2026-06-10")
-      == CommandResult { stdout: expected }
-
-    unmoved = leave_with(contract_with_fee("10"), nights_and_season(), "2026-06-01")
-    expect unmoved.stdout.contains(" 2,560.66\n\nLeaving on")
-  })
-}
-
-test "the note about changes comes straight under the one about missing tariffs" with scenarios {
-  changes = [("2026-11-01", "B3", "9.5"), ("2026-09-28", "B2", "9.5"), ("2026-05-01", "B1", "9.5")]
-  contract = contract_with_boats("9.5", changes, [late_lift])
-  options = "2026-09-28 --compare 2026-09-19 --compare 2026-09-20 --compare 2026-10-01"
-  with_examples(() => {
-    expected = """
-      Contract from 2026-04-01, leaving on 2026-09-28 after 180 nights
-
-      Tariff  First night  Last night  Nights        Price    Charge
-      Night   2026-04-01   2026-09-27     180  180 x 20.00  3,600.00
-
-      Perk  Used on     Standing    Charge
-      Lift  2026-09-20  not earned  260.00
-
-      Stays     3,600.00
-      Perks       260.00
-      Retained  3,860.00
-      Prepaid   4,800.00
-      Refund      940.00
-
-      Note: the refund could be larger if the nights from 2026-10-01 had tariffs.
-      Note: changes listed from 2026-09-28 on can alter the refund.
-
-      Leaving on    Refund  Difference
-      2026-09-19  1,380.00     +440.00
-      2026-09-20  1,100.00     +160.00  could be larger with tariffs from 2026-10-01
-      2026-09-28    940.00              the date given
-      2026-10-01    880.00      -60.00  could be larger with tariffs from 2026-10-01
-
-      """
-    expect leave_with(contract, [summer_night], options) == CommandResult { stdout: expected }
-  })
 }
 
 test "input that's just short of each slip has no refusal and no note" with scenarios {

@@ -52,3 +52,8 @@ pub const months_at_400: Text = tariff_json("Month", "monthly", four_years, `"pr
 
 pub const summer_in_a7_at_2000: Text =
   tariff_json("Season", "seasonal", summer, `"price": 2000, "berths": ["A7"]`)
+
+pub const summer_nights_and_season: List<Text> = [
+  tariff_json("Summer night", "nightly", summer, `"price": 34`),
+  tariff_json("Summer season", "seasonal", summer, `"price": 3650`),
+]
