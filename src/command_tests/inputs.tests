@@ -24,7 +24,7 @@ pub fn contract_json(
 
   if not perks.is_empty() { fields.push("\"perks\": [{perks.join(", ")}]") }
   if leaving_fee_percent is some(percent) { fields.push("\"leaving_fee_percent\": {percent}") }
-  "\{{fields.join(", ")}}"
+  object_json(fields)
 }
 
 fn change_json(change: (Str, Str, Str)) -> Text {
@@ -34,11 +34,16 @@ fn change_json(change: (Str, Str, Str)) -> Text {
 
 // A season is its first night and its last. `fields` has the tariff's price and any limits.
 pub fn tariff_json(name: Str, term: Str, season: (Str, Str), fields: Str) -> Text {
-  rest = if fields.is_empty() { "" } else { ", {fields}" }
-  """
-    \{"name": "{name}", "term": "{term}",
-    "season": \{"first_night": "{season.0}", "last_night": "{season.1}"}{rest}}
+  required = """
+    "name": "{name}", "term": "{term}",
+    "season": \{"first_night": "{season.0}", "last_night": "{season.1}"}
     """
+  object_json([required, fields])
+}
+
+// Each part has some of the object's fields, or is empty.
+pub fn object_json(parts: [Text]) -> Text {
+  "\{{parts.filter(part => not part.is_empty()).join(", ")}}"
 }
 
 pub const summer = ("2026-04-01", "2026-09-30")
