@@ -216,3 +216,13 @@ test "input that's just short of each slip has no refusal and no note" with scen
     """
   expect leave(contract, tariffs, options) == CommandResult { stdout: expected }
 }
+
+test "empty lists of changes and perks aren't a mistake" with scenarios {
+  contract = object_json([
+    `"starts": "2026-04-01", "annual_price": 4800, "berth": "A7", "boat_length": 9.5`,
+    `"changes": [], "perks": []`,
+  ])
+
+  outcome = leave(contract, [nights_at_34], "2026-05-31")
+  expect outcome.exit_code == 0 and outcome == leave(contract_json(), [nights_at_34], "2026-05-31")
+}
