@@ -4,7 +4,7 @@ import server/scenarios { CommandResult }
 import ../main { leave, refused }
 import ./inputs {
   contract_json, four_years, months_at_400, months_at_590, nights_at_34, object_json, summer,
-  summer_in_a7_at_2000, tariff_json,
+  summer_in_a7_at_2000, tariff_json, whole_year,
 }
 
 test "a night that has no tariff exits with 1" with scenarios {
@@ -17,6 +17,40 @@ test "a night that has no tariff exits with 1" with scenarios {
 test "a berth is printed as it was typed" with scenarios {
   expect leave(contract_json(starts: "2026-10-01", berth: "Quay c2"), [], "2026-10-02")
     == refused(1, "no tariff covers the night of 2026-10-01 for a 9.50 m boat in berth Quay c2")
+}
+
+test "one night in a berth that has no tariff exits with 1" with scenarios {
+  contract = contract_json(changes: [("2026-07-01", "B1", "9.5"), ("2026-07-02", "A7", "9.5")])
+  expect leave(contract, [summer_in_a7_at_2000], "2026-09-30")
+    == refused(1, "no tariff covers the night of 2026-07-01 for a 9.50 m boat in berth B1")
+}
+
+test "another date that can't be priced is listed with its reason" with scenarios {
+  contract = contract_json()
+  tariffs = [summer_in_a7_at_2000]
+  others = ["2027-04-01", "2026-10-02", "2026-10-01", "2026-03-31", "2026-10-01"]
+  options = "2026-08-01 --compare {others.join(" --compare ")}"
+  expected = """
+    Contract from 2026-04-01, leaving on 2026-08-01 after 122 nights
+
+    Tariff  First night  Last night  Nights         Price    Charge
+    Season  2026-04-01   2026-07-31     122  1 x 2,000.00  2,000.00
+
+    Stays     2,000.00
+    Perks         0.00
+    Retained  2,000.00
+    Prepaid   4,800.00
+    Refund    2,800.00
+
+    Leaving on    Refund  Difference
+    2026-03-31                        the contract doesn't start until 2026-04-01
+    2026-08-01  2,800.00              the date given
+    2026-10-01  2,800.00        0.00
+    2026-10-02                        no tariff covers the night of 2026-10-01 for a 9.50 m boat in berth A7
+    2027-04-01                        the contract runs its full year on 2027-04-01
+
+    """
+  expect leave(contract, tariffs, options) == CommandResult { stdout: expected }
 }
 
 test "a mistake in the contract exits with 2" with scenarios {
@@ -177,6 +211,24 @@ test "a seasonal tariff of more than 366 nights exits with 2" with scenarios {
   season = tariff_json("Season", "seasonal", too_long, `"price": 2000, "berths": ["A7"]`)
   expect leave(contract_json(), [nights_at_34, season], "2026-12-01")
     == refused(2, `tariffs: the seasonal tariff "Season" has a season of more than 366 nights`)
+}
+
+test "a season that's too long is named before an earlier tariff's payment" with scenarios {
+  too_long = ("2026-04-01", "2027-09-30")
+  tariffs = [
+    tariff_json("Big", "monthly", whole_year, `"price_per_meter": 1000000000000`),
+    tariff_json("Overlong", "seasonal", too_long, `"price": 2000, "berths": ["A7"]`),
+  ]
+  expect leave(contract_json(), tariffs, "2026-08-01")
+    == refused(2, `tariffs: the seasonal tariff "Overlong" has a season of more than 366 nights`)
+}
+
+test "a mistake in a tariff is named before the total of the perks" with scenarios {
+  lift = `{"name": "Lift", "price": 1000000000000, "used_on": "2026-05-09"}`
+  season = tariff_json("Season", "seasonal", summer, `"price": 2000, "berths": ["A7 "]`)
+  message = `the berth "A7 " in the tariff "Season" begins or ends with white space`
+  expect leave(contract_json(perks: [lift, lift]), [nights_at_34, season], "2026-08-01")
+    == refused(2, "tariffs: {message}")
 }
 
 test "input that's just short of each slip has no refusal and no note" with scenarios {
