@@ -3,8 +3,8 @@
 
 pub module
 
-part comparisons, contracts, fees, later_changes, missing_tariffs, mixes, perks, rates, refunds
-part runs, statements, tariffs, mix_proofs, one_boat
+part checks, comparisons, contracts, fees, later_changes, missing_tariffs, mixes, perks, rates
+part refunds, runs, statements, tariffs, mix_proofs, one_boat
 
 must only panic explicitly
 
@@ -28,6 +28,3 @@ pub type LengthStep = Meters where it > 0
 // One night of a contract, with the boat and the berth that the owner had on it. A night has the
 // date of the evening on which it begins.
 pub data Night { date: Date, berth: Text, boat_length: BoatLength }
-
-// White space at either end of a berth's name is hard to see, and would make it another berth.
-pub fn is_trimmed(berth: Str) -> Bool { unicode.trim(berth).size == berth.size }

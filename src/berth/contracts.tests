@@ -21,18 +21,21 @@ test "each night has the latest change, whatever order they're listed in" {
 
 test "a change has to be on one of the contract's nights" {
   inside = change(each("2026-01-01", "2026-12-31"), "B2", 10)
-  Contract { ..contract("2026-01-01"), changes: [inside] }.check()
+  Contract { ..contract("2026-01-01"), changes: [inside] }.check_dates_and_berths()
 
   outside = change(each("2025-12-31", "2027-01-01"), "B2", 10)
   expect Contract {
     ..contract("2026-01-01"),
     changes: [outside],
-  }.check() fails :change_outside_contract(_)
+  }.check_dates_and_berths() fails :change_outside_contract(_)
 }
 
 test "two changes on one date are refused" {
   changes: List<Change> = [change("2026-05-01", "B2", 10), change("2026-05-01", "C3", 10)]
-  expect Contract { ..contract("2026-01-01"), changes }.check() fails :two_changes_on(_)
+  expect Contract {
+    ..contract("2026-01-01"),
+    changes,
+  }.check_dates_and_berths() fails :two_changes_on(_)
 }
 
 // These are the characters that Unicode gives the property White_Space.

@@ -133,7 +133,7 @@ proof fn alike_tariffs_save_nothing(
 }
 
 proof fn boat_is_the_nights(contract: Contract, nights: [Night], date: Date) {
-  require has_sound_dates(contract) and are_nights_of(contract, nights)
+  require has_valid_dates(contract) and are_nights_of(contract, nights)
   require contract.starts <= date < contract.ends()
   claim boat_on(contract, date) == nights[time.days_between(contract.starts, date)].boat_length
 }

@@ -40,10 +40,10 @@ pub spec fn has_chargeable_perks(contract: Contract) -> Bool {
 }
 
 fn Contract.priced_perks(self, nights: [Night]) -> List<PricedPerk> fails ContractError {
-  proved require has_sound_dates(self) and are_nights_of(self, nights)
+  proved require has_valid_dates(self) and are_nights_of(self, nights)
   claim succeeds == has_chargeable_perks(self)
   claim if succeeds { are_perks_of(self, result) }
-  claim if fails error { has_mistake(self, [], error) }
+  claim if fails error { is_mistake_in_contract(error, self) }
 
   @perks.map(perk => {
     night = nights[time.days_between(@starts, perk.used_on)]
@@ -106,7 +106,7 @@ fn perk_charges_on(leaving: Date, perks: [PricedPerk]) -> Price fails ContractEr
 // Returns what's owed for leaving on the date of each night.
 fn Contract.perk_charges(self, perks: [PricedPerk], nights: [Night]) -> List<Price>
     fails ContractError {
-  proved require has_sound_dates(self) and are_nights_of(self, nights) and are_perks_of(self, perks)
+  proved require has_valid_dates(self) and are_nights_of(self, nights) and are_perks_of(self, perks)
   claim succeeds == every date: Date { owed_under(self, date) <= max_price }
   claim if fails error { error is :perks_too_costly }
   claim if succeeds {
@@ -156,7 +156,7 @@ proof fn some_night_owes_as_much(
   nights: [Night],
   date: Date,
 ) {
-  require has_sound_dates(contract) and are_nights_of(contract, nights) and nights.size > 0
+  require has_valid_dates(contract) and are_nights_of(contract, nights) and nights.size > 0
   require are_perks_of(contract, perks)
   claim any night in nights { owed_for(perks, date) <= owed_for(perks, night.date) }
 

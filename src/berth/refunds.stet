@@ -12,9 +12,9 @@ pub type Schedule {
   mixes: List<Mix>,
   perk_charges: List<Price>,
 }
-  claim has_sound_dates(@contract) and are_nights_of(@contract, @nights)
-  claim has_trimmed_berths(@contract) and every tariff in @tariffs { is_sound(tariff) }
-  claim are_perks_of(@contract, @perks) and are_chargeable(@tariffs, @nights)
+  claim has_valid_dates(@contract) and are_nights_of(@contract, @nights)
+  claim has_trimmed_berths(@contract) and are_valid_tariffs(@tariffs, @nights)
+  claim are_perks_of(@contract, @perks)
   claim 1 <= @mixes.size <= @nights.size + 1 <= 367 and are_bounded(@mixes)
   claim every held, mix in @mixes {
     pays_for(mix, held, @tariffs, @nights) and is_cheapest(mix, held, @tariffs, @nights)
@@ -71,22 +71,23 @@ pub fn Schedule.new(take contract: Contract, take tariffs: List<Tariff>) -> Sche
     fails ContractError {
   claim never panics
 
-  // A contract is refused exactly when it or a tariff has a mistake, or a tariff is too large for
-  // its boats.
+  // The input is refused exactly when it isn't valid, and for a mistake that's really there.
   claim succeeds
-    == (is_well_formed(old contract)
-      and (every tariff in old tariffs { is_sound(tariff) })
-      and are_chargeable(old tariffs, (old contract).nights()))
+    == (is_valid_contract(old contract) and are_valid_tariffs(old tariffs, (old contract).nights()))
 
-  claim if fails error { has_mistake(old contract, old tariffs, error) }
+  claim if fails error {
+    is_mistake_in_contract(error, old contract)
+      or is_mistake_in_tariffs(error, old tariffs, (old contract).nights())
+  }
+
   claim if succeeds {
     result.contract == old contract and result.tariffs == old tariffs
   }
 
-  contract.check()
+  // The order of these steps decides which of several mistakes is named.
+  contract.check_dates_and_berths()
   nights = contract.nights()
   perks = contract.priced_perks(nights)
-  for tariff in tariffs { tariff.check() }
   check_tariffs(tariffs, nights)
   mixes = cheapest_mixes(tariffs, nights)
   perk_charges = contract.perk_charges(perks, nights)

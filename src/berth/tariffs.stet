@@ -39,70 +39,6 @@ pub fn Tariff.rate(self) -> Rate {
   rate_of(@price, @price_per_meter, @round_up_to, @min_charged_length)
 }
 
-// No berth's name has white space at either end, and one payment never buys more than a year.
-pub spec fn is_sound(tariff: Tariff) -> Bool {
-  (every berth in tariff.berths { is_trimmed(berth) }) and not buys_over_a_year(tariff)
-}
-
-// The tariff is seasonal, and its season has more than 366 nights, counting the first and the last.
-pub spec fn buys_over_a_year(tariff: Tariff) -> Bool {
-  tariff.term is :seasonal
-    and time.days_between(tariff.season.first_night, tariff.season.last_night) + 1 > 366
-}
-
-// The error names the tariff, and something about it that isn't sound.
-pub spec fn has_slip(tariff: Tariff, error: ContractError) -> Bool {
-  match error {
-    :untrimmed_tariff_berth(name, berth) => {
-      name == tariff.name and tariff.berths.has(berth) and not is_trimmed(berth)
-    }
-    :season_too_long(name) => name == tariff.name and buys_over_a_year(tariff)
-    else => false
-  }
-}
-
-fn Tariff.check(self) fails ContractError {
-  claim succeeds == is_sound(self)
-  claim if fails error { has_slip(self, error) }
-
-  for berth in @berths {
-    if not is_trimmed(berth) { fail :untrimmed_tariff_berth(@name, berth) }
-  }
-
-  nights = time.days_between(@season.first_night, @season.last_night) + 1
-  if @term is :seasonal and nights > @term.max_nights { fail :season_too_long(@name) }
-}
-
-// Each tariff has a payment for the boat of each night, whether or not it's permitted then.
-pub spec fn are_chargeable(tariffs: [Tariff], nights: [Night]) -> Bool {
-  every tariff in tariffs {
-    every night in nights { is_chargeable(tariff.rate(), night.boat_length) }
-  }
-}
-
-// A tariff of that name has that excess for the boat of one of the nights.
-pub spec fn is_too_large(name: Str, excess: Excess, tariffs: [Tariff], nights: [Night]) -> Bool {
-  any tariff in tariffs {
-    tariff.name == name
-      and any night in nights { has_excess(tariff.rate(), night.boat_length, excess) }
-  }
-}
-
-fn check_tariffs(tariffs: [Tariff], nights: [Night]) fails ContractError {
-  require nights.size > 0
-  claim succeeds == are_chargeable(tariffs, nights)
-  claim if fails error {
-    error is :tariff_too_large(name, excess) and is_too_large(name, excess, tariffs, nights)
-  }
-
-  longest = nights.max_by(night => night.boat_length) else never
-  for tariff in tariffs {
-    _ = tariff.rate().payment(longest.boat_length) catch excess {
-      fail :tariff_too_large(tariff.name, excess)
-    }
-  }
-}
-
 // The night is in the tariff's season, and the boat and the berth are ones that it's for.
 pub spec fn is_permitted_on(tariff: Tariff, night: Night) -> Bool {
   tariff.season.first_night <= night.date <= tariff.season.last_night
