@@ -41,10 +41,9 @@ fn read_schedule(options: Options) -> Schedule fails BadInput {
   contract = read_json<Contract>(options.contract)
   tariffs = read_json<List<Tariff>>(options.tariffs)
   Schedule(contract, tariffs) catch e {
-    file = match e {
-      :untrimmed_tariff_berth(_, _) | :season_too_long(_) | :tariff_too_large(_, _) =>
-        options.tariffs
-      else => options.contract
+    file = match e.input() {
+      :contract => options.contract
+      :tariffs => options.tariffs
     }
 
     fail BadInput { message: "{file.path().display()}: {e}" }

@@ -16,6 +16,19 @@ pub type ContractError =
   | season_too_long(name: Text)
   | tariff_too_large(name: Text, excess: Excess)
 
+// The two things that a schedule is made from.
+pub type Input = contract | tariffs
+
+// Returns the input that has the mistake. Every case is listed, so that a new one has to be placed.
+pub fn ContractError.input(self) -> Input {
+  match self {
+    :change_outside_contract(_) | :two_changes_on(_) | :untrimmed_berth(_) => :contract
+    :perk_outside_contract(_) | :earned_before_start(_, _) => :contract
+    :perks_too_costly | :perk_too_large(_, _) => :contract
+    :untrimmed_tariff_berth(_, _) | :season_too_long(_) | :tariff_too_large(_, _) => :tariffs
+  }
+}
+
 ContractError is Shown {
   fn text(self) -> Text {
     match self {

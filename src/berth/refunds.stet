@@ -76,8 +76,10 @@ pub fn Schedule.new(take contract: Contract, take tariffs: List<Tariff>) -> Sche
     == (is_valid_contract(old contract) and are_valid_tariffs(old tariffs, (old contract).nights()))
 
   claim if fails error {
-    is_mistake_in_contract(error, old contract)
-      or is_mistake_in_tariffs(error, old tariffs, (old contract).nights())
+    match error.input() {
+      :contract => is_mistake_in_contract(error, old contract)
+      :tariffs => is_mistake_in_tariffs(error, old tariffs, (old contract).nights())
+    }
   }
 
   claim if succeeds {

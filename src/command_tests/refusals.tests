@@ -69,6 +69,10 @@ test "a mistake in the contract exits with 2" with scenarios {
       contract_json(perks: [`{"name": "Lift ashore", "price": 260, "used_on": "2027-05-09"}`]),
       "the perk used on 2027-05-09 is outside the contract's year",
     ),
+    (
+      contract_json(changes: [("2026-06-20", "C2", "11.2"), ("2026-06-20", "C3", "11.2")]),
+      "there are two changes on 2026-06-20",
+    ),
     (contract_json(starts: "9999-04-01"), "the contract would end after the year 9999"),
   )
   expect leave(contract, [nights_at_34], "2026-08-14") == refused(2, "contract: {message}")
@@ -225,10 +229,13 @@ test "a season that's too long is named before an earlier tariff's payment" with
 
 test "a mistake in a tariff is named before the total of the perks" with scenarios {
   lift = `{"name": "Lift", "price": 1000000000000, "used_on": "2026-05-09"}`
+  contract = contract_json(perks: [lift, lift])
+  expect leave(contract, [nights_at_34], "2026-08-01")
+    == refused(2, "contract: the perks come to more than 1,000,000,000,000.00")
+
   season = tariff_json("Season", "seasonal", summer, `"price": 2000, "berths": ["A7 "]`)
   message = `the berth "A7 " in the tariff "Season" begins or ends with white space`
-  expect leave(contract_json(perks: [lift, lift]), [nights_at_34, season], "2026-08-01")
-    == refused(2, "tariffs: {message}")
+  expect leave(contract, [nights_at_34, season], "2026-08-01") == refused(2, "tariffs: {message}")
 }
 
 test "input that's just short of each slip has no refusal and no note" with scenarios {
