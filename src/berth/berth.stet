@@ -3,8 +3,8 @@
 
 pub module
 
-part checks, comparisons, contracts, fees, later_changes, missing_tariffs, mixes, perks, rates
-part refunds, runs, statements, tariffs, mix_proofs, one_boat
+part checks, comparisons, contracts, fees, later_changes, missing_tariffs, mixes, perks, quotes
+part rates, refusals, runs, schedules, statements, tariffs, waivers, mix_proofs, one_boat
 
 must only panic explicitly
 

@@ -3,15 +3,6 @@
 
 part of berth
 
-// The date is that of the contract's first night on which no tariff is permitted.
-pub spec fn Schedule.is_first_unpriced(self, date: Date) -> Bool {
-  index = time.days_between(@contract.starts, date)
-  night = @nights.get(index) else return false
-  (every tariff in @tariffs { not is_permitted_on(tariff, night) }) and every earlier in 0..index {
-    any tariff in @tariffs { is_permitted_on(tariff, @nights[earlier]) }
-  }
-}
-
 // If the first night with no tariff and all those after it were free, an owner who has held `held`
 // nights could stay on into them for less than `retained`.
 pub spec fn Schedule.is_lower_if_free(self, held: Int, retained: Money) -> Bool {
