@@ -60,7 +60,7 @@ pub fn Schedule.dates_around(self, leaving: Date) -> List<Date> {
 
 // What leaving on another date would come to. `difference` is how much more would be refunded.
 type Outcome =
-  | priced(refund: Money, difference: Money, missing_tariffs_from: Date?)
+  | quoted(refund: Money, difference: Money, missing_tariffs_from: Date?)
   | refused(Refusal)
 
 data Compared { date: Date, outcome: Outcome }
@@ -86,7 +86,7 @@ fn Schedule.compare(self, leaving: Date, others: [Date]) -> List<Compared> fails
   claim if succeeds and @quote(leaving) returns actual {
     every line in result {
       match line.outcome {
-        :priced(refund, difference, missing_tariffs_from) => {
+        :quoted(refund, difference, missing_tariffs_from) => {
           @quote(line.date) returns quote
             and refund == quote.refund
             and actual.refund + difference == refund
@@ -102,7 +102,7 @@ fn Schedule.compare(self, leaving: Date, others: [Date]) -> List<Compared> fails
   dates.map(date => {
     other = @quote(date) catch refusal { return Compared { date, outcome: :refused(refusal) } }
     difference = other.refund - actual.refund
-    Compared { date, outcome: :priced(other.refund, difference, other.missing_tariffs_from) }
+    Compared { date, outcome: :quoted(other.refund, difference, other.missing_tariffs_from) }
   })
 }
 
@@ -122,7 +122,7 @@ pub proof fn unmarked_line_loses_nothing(
 
   claim if schedule.compare(leaving, others) returns lines {
     every line in lines {
-      if line.outcome is :priced(refund, _, none) and fuller.quote(line.date) returns quote {
+      if line.outcome is :quoted(refund, _, none) and fuller.quote(line.date) returns quote {
         quote.refund <= refund
       }
     }
@@ -159,9 +159,9 @@ pub fn Schedule.comparison(self, leaving: Date, others: [Date]) -> Text fails Re
   for line in @compare(leaving, others) {
     date = "{line.date}"
     rows.push(match line.outcome {
-      :priced(refund, _, _) if line.date == leaving => [date, amount(refund), "", "the date given"]
-      :priced(refund, difference, none) => [date, amount(refund), signed_amount(difference)]
-      :priced(refund, difference, some(night)) => {
+      :quoted(refund, _, _) if line.date == leaving => [date, amount(refund), "", "the date given"]
+      :quoted(refund, difference, none) => [date, amount(refund), signed_amount(difference)]
+      :quoted(refund, difference, some(night)) => {
         mark = "could be larger with tariffs from {night}"
         [date, amount(refund), signed_amount(difference), mark]
       }

@@ -63,9 +63,9 @@ proof fn same_input_retains_the_same(schedule: Schedule, other: Schedule, held: 
 
   nights_are_settled(schedule.contract, schedule.nights, other.nights)
   prove schedule.perks == other.perks
-  same_nights_cost_no_more(schedule, other, other.mixes.size - 1)
-  same_nights_cost_no_more(other, schedule, schedule.mixes.size - 1)
-  prove every later in held..min(schedule.mixes.size, schedule.nights.size) {
+  same_nights_cost_no_more(schedule, other, other.covered_nights)
+  same_nights_cost_no_more(other, schedule, schedule.covered_nights)
+  prove every later in held..schedule.quotable_dates {
     schedule.charges_until(held, later) == other.charges_until(held, later)
   } by {
     same_nights_cost_no_more(schedule, other, later)
@@ -89,13 +89,13 @@ proof fn held_nights_are_the_same(schedule: Schedule, as_held: Schedule, leaving
 // one, for the same cost.
 proof fn same_nights_cost_no_more(schedule: Schedule, other: Schedule, held: Int) {
   require schedule.tariffs == other.tariffs and schedule.nights.size == other.nights.size
-  require 0 <= held < other.mixes.size
+  require 0 <= held <= other.covered_nights
   require every night in 0..held { schedule.nights[night] == other.nights[night] }
-  claim held < schedule.mixes.size and schedule.mixes[held].cost <= other.mixes[held].cost
+  claim held <= schedule.covered_nights and schedule.mixes[held].cost <= other.mixes[held].cost
 
   mix = other.mixes[held]
   paid_nights_have_tariffs(mix, held, other.tariffs, other.nights)
-  prove held < schedule.mixes.size
+  prove held <= schedule.covered_nights
   prove every stay in mix.stays { is_permitted(stay, schedule.tariffs, schedule.nights) } by {
     prove longest_boat(schedule.nights, stay.from, stay.until)
       == longest_boat(other.nights, stay.from, stay.until)

@@ -6,35 +6,32 @@ part of berth
 // If the first night with no tariff and all those after it were free, an owner who has held `held`
 // nights could stay on into them for less than `retained`.
 pub spec fn Schedule.is_lower_if_free(self, held: Int, retained: Money) -> Bool {
-  priced = @mixes.size - 1
-  0 <= held <= priced and any later in priced..@nights.size {
+  0 <= held <= @covered_nights and any later in @covered_nights..@nights.size {
     perks_left = still_owed_for(@perks, @nights[held].date, @nights[later].date)
-    @mixes[priced].cost + perks_left + @fee_after(later) < retained
+    @mixes[@covered_nights].cost + perks_left + @fee_after(later) < retained
   }
 }
 
 fn Schedule.missing_tariffs_from(self, held: Size, retained: Money) -> Date? {
-  require held < @mixes.size and held < @nights.size
+  require held < @quotable_dates
   claim (result is not none) == @is_lower_if_free(held, retained)
   claim if result is some(date) { @is_first_unpriced(date) }
 
-  priced = @mixes.size - 1
-  unpriced = try @nights.get(priced)
-  proof paid_nights_have_tariffs(@mixes[priced], priced, @tariffs, @nights)
+  unpriced = try @nights.get(@covered_nights)
 
   // With the nights free, it's cheapest to stay until the last date, which earns all that can be
   // and has the lowest fee.
   last = @nights.size - 1
-  prove every later in priced..@nights.size { @fee_after(last) <= @fee_after(later) } by {
+  prove every later in @covered_nights..@nights.size { @fee_after(last) <= @fee_after(later) } by {
     later_fee_is_no_higher(self, later, last)
   }
 
   perks_left = perk_charges_left(@nights[held].date, @nights[last].date, @perks)
-  prove every later in priced..@nights.size {
+  prove every later in @covered_nights..@nights.size {
     perks_left <= still_owed_for(@perks, @nights[held].date, @nights[later].date)
   }
 
-  staying_on = @mixes[priced].cost + perks_left + @leaving_fee(last)
+  staying_on = @mixes[@covered_nights].cost + perks_left + @leaving_fee(last)
   if staying_on < retained { unpriced.date } else { none }
 }
 
@@ -55,9 +52,7 @@ pub proof fn no_warning_means_nothing_is_lost(
     first.missing_tariffs_from is not none or second.refund <= first.refund
   }
 
-  priced = schedule.mixes.size - 1
   nights_are_settled(schedule.contract, schedule.nights, fuller.nights)
-  paid_nights_have_tariffs(schedule.mixes[priced], priced, schedule.tariffs, schedule.nights)
 
   // Without the steps from here on, the search takes far longer.
   prove schedule.perks == fuller.perks
@@ -65,16 +60,17 @@ pub proof fn no_warning_means_nothing_is_lost(
     schedule.fee_after(later) == fuller.fee_after(later)
   }
 
-  prove time.days_between(schedule.contract.starts, unpriced) == priced
+  prove time.days_between(schedule.contract.starts, unpriced) == schedule.covered_nights
   prove every tariff in fuller.tariffs {
-    schedule.tariffs.has(tariff)
-      or every night in schedule.nights[..priced] { not is_permitted_on(tariff, night) }
+    schedule.tariffs.has(tariff) or every night in schedule.nights[..schedule.covered_nights] {
+      not is_permitted_on(tariff, night)
+    }
   }
 
   prove every later, mix in fuller.mixes {
-    schedule.mixes[min(later, priced)].cost <= mix.cost
+    schedule.mixes[min(later, schedule.covered_nights)].cost <= mix.cost
   } by {
-    held = min(later, priced)
+    held = min(later, schedule.covered_nights)
     prove covers(mix.stays, held, fuller.tariffs, fuller.nights)
     prove covers(mix.stays, held, fuller.tariffs, schedule.nights)
     later_tariffs_save_nothing(

@@ -58,7 +58,7 @@ pub proof fn one_boat_refunds_as_flat_prices(
 
   if published.quote(leaving) returns first and flat.quote(leaving) returns _ {
     held = first.nights_held
-    prove every later in held..min(flat.mixes.size, flat.nights.size) {
+    prove every later in held..flat.quotable_dates {
       published.charges_until(held, later) == flat.charges_until(held, later)
     } by {
       // Without this step, the search takes far longer.
@@ -89,12 +89,10 @@ spec fn are_alike(tariffs: [Tariff], others: [Tariff], boat_length: Meters) -> B
 proof fn stays_cost_no_more(schedule: Schedule, other: Schedule, boat_length: Meters) {
   require schedule.nights == other.nights and has_one_boat(schedule.nights, boat_length)
   require are_alike(schedule.tariffs, other.tariffs, boat_length)
-  claim schedule.mixes.size >= other.mixes.size
+  claim schedule.covered_nights >= other.covered_nights
   claim every held, mix in other.mixes { schedule.mixes[held].cost <= mix.cost }
 
-  priced = other.mixes.size - 1
-  paid_nights_have_tariffs(other.mixes[priced], priced, other.tariffs, other.nights)
-  prove schedule.mixes.size >= other.mixes.size
+  prove schedule.covered_nights >= other.covered_nights
   prove every held, mix in other.mixes { schedule.mixes[held].cost <= mix.cost } by {
     prove covers(mix.stays, held, other.tariffs, other.nights)
     alike_tariffs_save_nothing(

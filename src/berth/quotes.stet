@@ -87,11 +87,10 @@ pub fn Schedule.quote(self, leaving: Date) -> Quote fails Refusal {
     is_next_change(@contract, leaving, date)
   }
 
-  proof paid_nights_have_tariffs(@mixes[@mixes.size - 1], @mixes.size - 1, @tariffs, @nights)
   if leaving < @contract.starts { fail :before_start(@contract.starts) }
   if leaving >= @contract.ends() { fail :not_early(@contract.ends()) }
   nights_held = Size(time.days_between(@contract.starts, leaving))
-  mix = @mixes.get(nights_held) else fail :no_tariff(@nights[@mixes.size - 1])
+  mix = @mixes.get(nights_held) else fail :no_tariff(@nights[@covered_nights])
   perk_charges = @perk_charges[nights_held]
   fee = @leaving_fee(nights_held)
 

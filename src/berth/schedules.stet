@@ -4,6 +4,10 @@ part of berth
 
 // A contract, repriced for all of its leaving dates. `mixes[held]` and `perk_charges[held]` are for
 // leaving after that many nights, on the date of `nights[held]`.
+//
+// The tariffs cover the first `covered_nights`, and not the next, which is the first unpriced
+// night. The first `quotable_dates` have a quote. That's one more, since an owner who leaves on the
+// date of that night doesn't hold it, unless the tariffs cover the whole year.
 pub type Schedule {
   pub readonly contract: Contract,
   pub readonly tariffs: List<Tariff>,
@@ -11,16 +15,23 @@ pub type Schedule {
   pub readonly perks: List<PricedPerk>,
   mixes: List<Mix>,
   perk_charges: List<Price>,
+  covered_nights: Size,
+  quotable_dates: Size,
 }
   claim has_valid_dates(@contract) and are_nights_of(@contract, @nights)
   claim has_trimmed_berths(@contract) and are_valid_tariffs(@tariffs, @nights)
   claim are_perks_of(@contract, @perks)
-  claim 1 <= @mixes.size <= @nights.size + 1 <= 367 and are_bounded(@mixes)
+  claim @covered_nights <= @nights.size <= 366
+  claim every night in 0..@covered_nights {
+    any tariff in @tariffs { is_permitted_on(tariff, @nights[night]) }
+  }
+  claim if @nights.get(@covered_nights) is some(night) {
+    every tariff in @tariffs { not is_permitted_on(tariff, night) }
+  }
+  claim @quotable_dates == min(@covered_nights + 1, @nights.size)
+  claim @mixes.size == @covered_nights + 1 and are_bounded(@mixes)
   claim every held, mix in @mixes {
     pays_for(mix, held, @tariffs, @nights) and is_cheapest(mix, held, @tariffs, @nights)
-  }
-  claim if @nights.get(@mixes.size - 1) is some(night) {
-    every tariff in @tariffs { not is_permitted_on(tariff, night) }
   }
   claim @perk_charges.size == @nights.size
   claim every held, night in @nights { @perk_charges[held] == owed_for(@perks, night.date) }
@@ -51,7 +62,11 @@ pub fn Schedule.new(take contract: Contract, take tariffs: List<Tariff>) -> Sche
   check_tariffs(tariffs, nights)
   mixes = cheapest_mixes(tariffs, nights)
   perk_charges = contract.perk_charges(perks, nights)
-  Schedule { contract, tariffs, nights, perks, mixes, perk_charges }
+
+  covered_nights = mixes.size - 1
+  quotable_dates = min(covered_nights + 1, nights.size)
+  proof paid_nights_have_tariffs(mixes[covered_nights], covered_nights, tariffs, nights)
+  Schedule { contract, tariffs, nights, perks, mixes, perk_charges, covered_nights, quotable_dates }
 }
 
 // The date is that of the contract's first night on which no tariff is permitted.

@@ -120,7 +120,6 @@ fn Schedule.waiver_wording(self, quote: Quote, cap: Cap) -> Text {
       == (@quote(date) returns other and other.refund == quote.refund)
   }
 
-  proof paid_nights_have_tariffs(@mixes[@mixes.size - 1], @mixes.size - 1, @tariffs, @nights)
   match cap {
     :annual_price => "Waived, as above the annual price"
     :later_date(date) => {

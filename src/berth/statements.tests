@@ -329,19 +329,19 @@ test "a refund has a note or a mark exactly when missing tariffs could raise it"
   schedule = Schedule(agreed, listed)
 
   // The last date that can be priced is that of the first night with no tariff.
-  priced = schedule.leaving_dates().filter(leaving => {
+  quotable = schedule.leaving_dates().filter(leaving => {
     _ = schedule.quote(leaving) catch :no_tariff(_) { return false }
     true
   })
 
-  unpriced = priced[priced.size - 1]
+  unpriced = quotable[quotable.size - 1]
   from_then = Season { first_night: unpriced, last_night: agreed.ends() }
   free = Schedule(agreed, listed + [Tariff { ..tariff(:nightly, 0), season: from_then }])
 
   // Any date that can be priced may be the one that's given. The others are compared with it.
   given = min(marina.night(given_when), unpriced)
-  lines = rows(schedule.comparison(given, priced))[1..]
-  for index, leaving in priced {
+  lines = rows(schedule.comparison(given, quotable))[1..]
+  for index, leaving in quotable {
     could_be_larger = free.quote(leaving).refund > schedule.quote(leaving).refund
     expect noted_night(schedule.statement(leaving))
       == if could_be_larger { some(unpriced) } else { none }

@@ -8,7 +8,7 @@ part of berth
 pub type Cap = annual_price | later_date(Date)
 
 fn Schedule.charges(self, held: Size) -> Money {
-  require held < @mixes.size and held < @nights.size
+  require held < @quotable_dates
   claim result == @mixes[held].cost + owed_for(@perks, @nights[held].date) + @fee_after(held)
 
   @mixes[held].cost + @perk_charges[held] + @leaving_fee(held)
@@ -17,7 +17,7 @@ fn Schedule.charges(self, held: Size) -> Money {
 // What an owner who has held `held` nights would be charged for staying until they had held
 // `later`. It leaves out any perk that's used meanwhile, since an owner who leaves never has that.
 pub spec fn Schedule.charges_until(self, held: Int, later: Int) -> Money {
-  require 0 <= held <= later < min(@mixes.size, @nights.size)
+  require 0 <= held <= later < @quotable_dates
 
   perks_left = still_owed_for(@perks, @nights[held].date, @nights[later].date)
   @mixes[later].cost + perks_left + @fee_after(later)
@@ -26,12 +26,11 @@ pub spec fn Schedule.charges_until(self, held: Int, later: Int) -> Money {
 // The amount is the lowest of the annual price and the charges for leaving after `held` nights or
 // staying on from there.
 pub spec fn Schedule.is_lowest_from(self, held: Int, amount: Money) -> Bool {
-  priced = min(@mixes.size, @nights.size)
-  0 <= held < priced
+  0 <= held < @quotable_dates
     and amount <= @contract.annual_price
-    and (every later in held..priced { amount <= @charges_until(held, later) })
+    and (every later in held..@quotable_dates { amount <= @charges_until(held, later) })
     and (amount == @contract.annual_price
-      or any later in held..priced { amount == @charges_until(held, later) })
+      or any later in held..@quotable_dates { amount == @charges_until(held, later) })
 }
 
 // The annual price is only given as the reason if it's what is retained. A date is only given if
@@ -41,7 +40,7 @@ pub spec fn Schedule.is_reason_to_waive(self, held: Int, retained: Money, cap: C
     :annual_price => retained == @contract.annual_price
     :later_date(date) => {
       later = time.days_between(@contract.starts, date)
-      0 <= held < later < min(@mixes.size, @nights.size)
+      0 <= held < later < @quotable_dates
         and retained < @contract.annual_price
         and retained == @charges_until(held, later)
         and every sooner in held..later { retained < @charges_until(held, sooner) }
@@ -53,19 +52,19 @@ pub spec fn Schedule.is_reason_to_waive(self, held: Int, retained: Money, cap: C
 // Either could make a later refund larger, so the owner is never charged more than they would be
 // for staying on.
 fn Schedule.capped_charges(self, held: Size) -> (Money, Cap?) {
-  require held < @mixes.size and held < @nights.size
+  require held < @quotable_dates
   claim @is_lowest_from(held, result.0)
   claim (result.1 is none) == (result.0 == @charges(held))
   claim if result.1 is some(cap) { @is_reason_to_waive(held, result.0, cap) }
   claim result.0 >= min(@mixes[held].cost, @contract.annual_price)
 
-  prove every later in held..@mixes.size { @mixes[held].cost <= @mixes[later].cost } by {
+  prove every later in held..@quotable_dates { @mixes[held].cost <= @mixes[later].cost } by {
     longer_costs_no_less(@mixes[held], held, @mixes[later], later, @tariffs, @nights)
   }
 
   var lowest = @charges(held), cap: Cap? = none
   if @contract.annual_price < lowest { (lowest, cap) = (@contract.annual_price, :annual_price) }
-  for later in held + 1..min(@mixes.size, @nights.size) {
+  for later in held + 1..@quotable_dates {
     invariant every sooner in held..later { lowest <= @charges_until(held, sooner) }
 
     date = @nights[later].date
@@ -97,7 +96,7 @@ proof fn lowest_never_falls(schedule: Schedule, held: Int, first: Money, more: I
   require schedule.is_lowest_from(held, first) and schedule.is_lowest_from(more, second)
   claim first <= second
 
-  prove every later in more..min(schedule.mixes.size, schedule.nights.size) {
+  prove every later in more..schedule.quotable_dates {
     schedule.charges_until(held, later) <= schedule.charges_until(more, later)
   }
 }
@@ -135,7 +134,7 @@ proof fn staying_on_costs_the_same(schedule: Schedule, from: Date, held: Int, to
   require held == time.days_between(schedule.contract.starts, from)
   require more == time.days_between(schedule.contract.starts, to) and 0 <= held <= more
   require every perk in schedule.contract.perks { not (from < perk.used_on <= to) }
-  claim every later in more..min(schedule.mixes.size, schedule.nights.size) {
+  claim every later in more..schedule.quotable_dates {
     schedule.charges_until(held, later) == schedule.charges_until(more, later)
   } by {
     // Without this step, the search takes far longer.
