@@ -6,10 +6,8 @@ part of berth
 // If the first night with no tariff and all those after it were free, an owner who has held `held`
 // nights could stay on into them for less than `retained`.
 pub spec fn Schedule.is_lower_if_free(self, held: Int, retained: Money) -> Bool {
-  0 <= held <= @covered_nights and any later in @covered_nights..@nights.size {
-    perks_left = still_owed_for(@perks, @nights[held].date, @nights[later].date)
-    @mixes[@covered_nights].cost + perks_left + @fee_after(later) < retained
-  }
+  0 <= held <= @covered_nights
+    and any later in @covered_nights..@nights.size { @charges_until(held, later) < retained }
 }
 
 fn Schedule.missing_tariffs_from(self, held: Size, retained: Money) -> Date? {
@@ -18,21 +16,23 @@ fn Schedule.missing_tariffs_from(self, held: Size, retained: Money) -> Date? {
   claim if result is some(date) { @is_first_unpriced(date) }
 
   unpriced = try @nights.get(@covered_nights)
-
-  // With the nights free, it's cheapest to stay until the last date, which earns all that can be
-  // and has the lowest fee.
   last = @nights.size - 1
-  prove every later in @covered_nights..@nights.size { @fee_after(last) <= @fee_after(later) } by {
-    later_fee_is_no_higher(self, later, last)
-  }
+  proof last_free_date_costs_least(self, held)
+  if @cost_of_staying_on(held, last) < retained { unpriced.date } else { none }
+}
 
-  perks_left = perk_charges_left(@nights[held].date, @nights[last].date, @perks)
-  prove every later in @covered_nights..@nights.size {
-    perks_left <= still_owed_for(@perks, @nights[held].date, @nights[later].date)
+// With the nights free, it's cheapest to stay until the last date, which earns all that can be and
+// has the lowest fee.
+proof fn last_free_date_costs_least(schedule: Schedule, held: Int) {
+  require 0 <= held <= schedule.covered_nights
+  claim every later in schedule.covered_nights..schedule.nights.size {
+    schedule.charges_until(held, schedule.nights.size - 1) <= schedule.charges_until(held, later)
+  } by {
+    (perks, nights, last) = (schedule.perks, schedule.nights, schedule.nights.size - 1)
+    later_fee_is_no_higher(schedule, later, last)
+    prove still_owed_for(perks, nights[held].date, nights[last].date)
+      <= still_owed_for(perks, nights[held].date, nights[later].date)
   }
-
-  staying_on = @mixes[@covered_nights].cost + perks_left + @leaving_fee(last)
-  if staying_on < retained { unpriced.date } else { none }
 }
 
 // An owner who isn't warned has lost nothing: no tariffs that start on or after the first unpriced

@@ -16,11 +16,21 @@ fn Schedule.charges(self, held: Size) -> Money {
 
 // What an owner who has held `held` nights would be charged for staying until they had held
 // `later`. It leaves out any perk that's used meanwhile, since an owner who leaves never has that.
+// Any nights beyond those that the tariffs cover count as free.
 pub spec fn Schedule.charges_until(self, held: Int, later: Int) -> Money {
-  require 0 <= held <= later < @quotable_dates
+  require 0 <= held <= later < @nights.size
 
   perks_left = still_owed_for(@perks, @nights[held].date, @nights[later].date)
-  @mixes[later].cost + perks_left + @fee_after(later)
+  @mixes[min(later, @covered_nights)].cost + perks_left + @fee_after(later)
+}
+
+fn Schedule.cost_of_staying_on(self, held: Size, later: Size) -> Money {
+  require held <= later < @nights.size
+  claim result == @charges_until(held, later)
+
+  stays = @mixes[min(later, @covered_nights)].cost
+  perks_left = perk_charges_left(@nights[held].date, @nights[later].date, @perks)
+  stays + perks_left + @leaving_fee(later)
 }
 
 // The amount is the lowest of the annual price and the charges for leaving after `held` nights or
@@ -67,10 +77,10 @@ fn Schedule.capped_charges(self, held: Size) -> (Money, Cap?) {
   for later in held + 1..@quotable_dates {
     invariant every sooner in held..later { lowest <= @charges_until(held, sooner) }
 
-    date = @nights[later].date
-    perks_left = perk_charges_left(@nights[held].date, date, @perks)
-    staying_on = @mixes[later].cost + perks_left + @leaving_fee(later)
-    if staying_on < lowest { (lowest, cap) = (staying_on, :later_date(date)) }
+    staying_on = @cost_of_staying_on(held, later)
+    if staying_on < lowest {
+      (lowest, cap) = (staying_on, :later_date(@nights[later].date))
+    }
   }
 
   (lowest, cap)
