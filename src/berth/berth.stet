@@ -3,8 +3,10 @@
 
 pub module
 
-part checks, comparisons, contracts, fees, later_changes, missing_tariffs, mixes, perks, quotes
-part rates, refusals, runs, schedules, statements, tariffs, waivers, mix_proofs, one_boat
+part contracts, tariffs, perks, rates, checks
+part schedules, mixes, fees, waivers, notes, refusals, quotes
+part runs, statements, comparisons
+part mix_proofs, note_proofs, one_boat, two_schedules
 
 must only panic explicitly
 

@@ -81,7 +81,7 @@ fn Schedule.compare(self, leaving: Date, others: [Date]) -> List<Compared> fails
     }
   }
 
-  // Each has its own refund, how that differs from the leaving date's and its own warning of
+  // Each has its own refund, how that differs from the leaving date's and its own note about
   // missing tariffs, or else its own refusal.
   claim if succeeds and @quote(leaving) returns actual {
     every line in result {
@@ -104,37 +104,6 @@ fn Schedule.compare(self, leaving: Date, others: [Date]) -> List<Compared> fails
     difference = other.refund - actual.refund
     Compared { date, outcome: :quoted(other.refund, difference, other.missing_tariffs_from) }
   })
-}
-
-// No tariffs that start on or after the first unpriced night could raise a line's refund, unless
-// that line has a warning.
-pub proof fn unmarked_line_loses_nothing(
-  schedule: Schedule,
-  fuller: Schedule,
-  unpriced: Date,
-  leaving: Date,
-  others: [Date],
-) {
-  require fuller.contract == schedule.contract and schedule.is_first_unpriced(unpriced)
-  require every tariff in fuller.tariffs {
-    schedule.tariffs.has(tariff) or tariff.season.first_night >= unpriced
-  }
-
-  claim if schedule.compare(leaving, others) returns lines {
-    every line in lines {
-      if line.outcome is :quoted(refund, _, none) and fuller.quote(line.date) returns quote {
-        quote.refund <= refund
-      }
-    }
-  }
-
-  prove every date: Date {
-    if schedule.quote(date) returns first and fuller.quote(date) returns second {
-      first.missing_tariffs_from is not none or second.refund <= first.refund
-    }
-  } by {
-    no_warning_means_nothing_is_lost(schedule, fuller, unpriced, date)
-  }
 }
 
 // Returns each of the dates once, earliest first.

@@ -74,13 +74,3 @@ test "the fee brings forward the day that the refund runs out" {
   expect with_fee(10, [tariff(:nightly, 20)]).refund_runs_out() == date("2026-06-23")
   expect with_fee(100, [tariff(:nightly, 20)]).refund_runs_out() == date("2026-01-01")
 }
-
-test "missing tariffs are noted if free nights would lower the fee by enough" {
-  january = Tariff { ..tariff(:nightly, 20), season: season("2026-01-01", "2026-01-31") }
-  schedule = with_fee(10, [january])
-
-  // Staying until the last date would cost January's 620, and a fee of 1.
-  expect schedule.quote(date("2026-01-14")).retained == 612
-  expect schedule.quote(date("2026-01-14")).missing_tariffs_from is none
-  expect schedule.quote(date("2026-01-15")).missing_tariffs_from == date("2026-02-01")
-}

@@ -77,59 +77,6 @@ pub spec fn has_one_boat(nights: [Night], boat_length: Meters) -> Bool {
   every night in nights { night.boat_length == boat_length }
 }
 
-// Each tariff has the conditions of the other list's, and the same payment for that boat.
-spec fn are_alike(tariffs: [Tariff], others: [Tariff], boat_length: Meters) -> Bool {
-  tariffs.size == others.size and every index, tariff in tariffs {
-    has_same_conditions(tariff, others[index])
-      and price_for(tariff.rate(), boat_length) == price_for(others[index].rate(), boat_length)
-  }
-}
-
-// Each of the other schedule's mixes can be bought on this one's tariffs, for the same cost.
-proof fn stays_cost_no_more(schedule: Schedule, other: Schedule, boat_length: Meters) {
-  require schedule.nights == other.nights and has_one_boat(schedule.nights, boat_length)
-  require are_alike(schedule.tariffs, other.tariffs, boat_length)
-  claim schedule.covered_nights >= other.covered_nights
-  claim every held, mix in other.mixes { schedule.mixes[held].cost <= mix.cost }
-
-  prove schedule.covered_nights >= other.covered_nights
-  prove every held, mix in other.mixes { schedule.mixes[held].cost <= mix.cost } by {
-    prove covers(mix.stays, held, other.tariffs, other.nights)
-    alike_tariffs_save_nothing(
-      schedule.mixes[held],
-      held,
-      schedule.tariffs,
-      mix.stays,
-      other.tariffs,
-      other.nights,
-      boat_length,
-    )
-  }
-}
-
-proof fn alike_tariffs_save_nothing(
-  cheapest: Mix,
-  held: Int,
-  tariffs: [Tariff],
-  stays: [Stay],
-  others: [Tariff],
-  nights: [Night],
-  boat_length: Meters,
-) {
-  require has_one_boat(nights, boat_length) and are_alike(tariffs, others, boat_length)
-  require are_chargeable(tariffs, nights)
-  require is_cheapest(cheapest, held, tariffs, nights) and covers(stays, held, others, nights)
-  claim cheapest.cost <= stays.sum(stay => stay.price)
-
-  prove every stay in stays { longest_boat(nights, stay.from, stay.until) == boat_length }
-
-  remeasured = stays.map(stay => {
-    Stay { ..stay, charged_length: charged_length_for(tariffs[stay.tariff].rate(), boat_length) }
-  })
-
-  prove covers(remeasured, held, tariffs, nights)
-}
-
 proof fn boat_is_the_nights(contract: Contract, nights: [Night], date: Date) {
   require has_valid_dates(contract) and are_nights_of(contract, nights)
   require contract.starts <= date < contract.ends()

@@ -70,14 +70,14 @@ pub fn Schedule.quote(self, leaving: Date) -> Quote fails Refusal {
     result.retained >= min(result.mix.cost, @contract.annual_price)
   }
 
-  // The owner is warned exactly when the nights that have no tariff could have made a difference.
+  // Missing tariffs are noted exactly when the nights that have none could have made a difference.
   claim if succeeds {
     (result.missing_tariffs_from is not none) == @is_lower_if_free(held, result.retained)
   }
 
   claim if succeeds and result.missing_tariffs_from is some(date) { @is_first_unpriced(date) }
 
-  // The owner is told of the next change exactly when they have a charge that could be waived.
+  // The next change is noted exactly when there's a charge that could be waived.
   claim if succeeds {
     (result.later_changes_from is not none)
       == has_change_to_note(@contract, leaving, result.leaving_fee)
