@@ -66,7 +66,7 @@ type Outcome =
 data Compared { date: Date, outcome: Outcome }
 
 fn Schedule.compare(self, leaving: Date, others: [Date]) -> List<Compared> fails Refusal {
-  claim succeeds == (@quote(leaving) returns _)
+  claim succeeds == (@quote(leaving) succeeds)
 
   // The leaving date and each of the others is there once, in order, and no other date is.
   claim if succeeds {

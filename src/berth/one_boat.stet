@@ -39,7 +39,7 @@ pub proof fn one_boat_refunds_as_flat_prices(
 ) {
   require has_one_boat(published.nights, boat_length)
   require is_worked_out(flat, published, boat_length)
-  claim (published.quote(leaving) returns _) == (flat.quote(leaving) returns _)
+  claim (published.quote(leaving) succeeds) == (flat.quote(leaving) succeeds)
   claim if published.quote(leaving) returns first and flat.quote(leaving) returns second {
     first.refund == second.refund
   }
@@ -56,7 +56,7 @@ pub proof fn one_boat_refunds_as_flat_prices(
     boat_is_the_nights(published.contract, published.nights, priced.perk.used_on)
   }
 
-  if published.quote(leaving) returns first and flat.quote(leaving) returns _ {
+  if published.quote(leaving) returns first and flat.quote(leaving) succeeds {
     held = first.nights_held
     prove every later in held..flat.quotable_dates {
       published.charges_until(held, later) == flat.charges_until(held, later)
