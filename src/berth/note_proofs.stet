@@ -20,34 +20,18 @@ pub proof fn no_tariffs_note_means_nothing_is_lost(
   }
 
   nights_are_settled(schedule.contract, schedule.nights, fuller.nights)
-
-  // Without the steps from here on, the search takes far longer.
   prove schedule.perks == fuller.perks
-  prove every later in 0..schedule.nights.size {
-    schedule.fee_after(later) == fuller.fee_after(later)
-  }
-
   prove time.days_between(schedule.contract.starts, unpriced) == schedule.covered_nights
-  prove every tariff in fuller.tariffs {
-    schedule.tariffs.has(tariff) or every night in schedule.nights[..schedule.covered_nights] {
-      not is_permitted_on(tariff, night)
-    }
-  }
 
-  prove every later, mix in fuller.mixes {
-    schedule.mixes[min(later, schedule.covered_nights)].cost <= mix.cost
-  } by {
-    held = min(later, schedule.covered_nights)
-    prove covers(mix.stays, held, fuller.tariffs, fuller.nights)
-    prove covers(mix.stays, held, fuller.tariffs, schedule.nights)
-    later_tariffs_save_nothing(
-      schedule.mixes[held],
-      held,
-      schedule.tariffs,
-      mix.stays,
-      fuller.tariffs,
-      schedule.nights,
-    )
+  // However the added tariffs price a later date, it costs no less than if their nights were free.
+  if schedule.quote(leaving) returns first {
+    held = first.nights_held
+    prove every later in held..fuller.quotable_dates {
+      schedule.charges_until(held, later) <= fuller.charges_until(held, later)
+    } by {
+      cost_ignores_later_tariffs(schedule, fuller, min(later, schedule.covered_nights), later)
+      prove schedule.fee_after(later) == fuller.fee_after(later)
+    }
   }
 }
 
@@ -118,8 +102,8 @@ pub proof fn no_changes_note_means_they_alter_nothing(
       same_input_retains_the_same(schedule, as_held, held, first.retained)
     } else {
       held_nights_are_the_same(schedule, as_held, leaving, held)
-      same_nights_cost_no_more(schedule, as_held, held)
-      same_nights_cost_no_more(as_held, schedule, held)
+      cost_ignores_later_nights(schedule, as_held, held)
+      cost_ignores_later_nights(as_held, schedule, held)
       prove schedule.fee_after(held) == as_held.fee_after(held)
       only_stays_are_retained(schedule, leaving)
       only_stays_are_retained(as_held, leaving)
@@ -134,13 +118,13 @@ proof fn same_input_retains_the_same(schedule: Schedule, other: Schedule, held: 
 
   nights_are_settled(schedule.contract, schedule.nights, other.nights)
   prove schedule.perks == other.perks
-  same_nights_cost_no_more(schedule, other, other.covered_nights)
-  same_nights_cost_no_more(other, schedule, schedule.covered_nights)
+  cost_ignores_later_nights(schedule, other, other.covered_nights)
+  cost_ignores_later_nights(other, schedule, schedule.covered_nights)
   prove every later in held..schedule.quotable_dates {
     schedule.charges_until(held, later) == other.charges_until(held, later)
   } by {
-    same_nights_cost_no_more(schedule, other, later)
-    same_nights_cost_no_more(other, schedule, later)
+    cost_ignores_later_nights(schedule, other, later)
+    cost_ignores_later_nights(other, schedule, later)
     prove schedule.fee_after(later) == other.fee_after(later)
   }
 }

@@ -49,8 +49,8 @@ pub proof fn one_boat_refunds_as_flat_prices(
   nights_are_settled(published.contract, published.nights, flat.nights)
   prove are_alike(published.tariffs, flat.tariffs, boat_length)
   prove are_alike(flat.tariffs, published.tariffs, boat_length)
-  stays_cost_no_more(published, flat, boat_length)
-  stays_cost_no_more(flat, published, boat_length)
+  cost_ignores_kind_of_price(published, flat, flat.covered_nights, boat_length)
+  cost_ignores_kind_of_price(flat, published, published.covered_nights, boat_length)
 
   prove every index, priced in published.perks { priced.price == flat.perks[index].price } by {
     boat_is_the_nights(published.contract, published.nights, priced.perk.used_on)
@@ -61,6 +61,9 @@ pub proof fn one_boat_refunds_as_flat_prices(
     prove every later in held..flat.quotable_dates {
       published.charges_until(held, later) == flat.charges_until(held, later)
     } by {
+      cost_ignores_kind_of_price(published, flat, later, boat_length)
+      cost_ignores_kind_of_price(flat, published, later, boat_length)
+
       // Without this step, the search takes far longer.
       prove published.fee_after(later) == flat.fee_after(later)
       perks_owe_the_same(
