@@ -1,7 +1,7 @@
 // Compares the library with a slow model of the rules, on every date of generated marinas' years.
 
 import ./by_hand { boat_for, fee, flat_perk, flat_tariff, perk_payment, tariff_payment }
-import ./marinas { Marina, Metering, TariffPlan, When, month_length }
+import ./marinas { Amount, Marina, Metering, TariffPlan, WaitingPerk, When, month_length }
 
 // Walks through the year, and says for each night whether the tariff may be used.
 fn usable_nights(marina: Marina, contract: Contract, tariff: Tariff) -> List<Bool> {
@@ -121,7 +121,7 @@ fn refusal(schedule: Schedule, leaving: Date) -> Refusal? {
 
 test "every leaving date matches the model" (marina: Marina) { expect_to_match_the_model(marina) }
 
-fn plan(term: Term, price: marinas.Amount, season: (When?, When?) = (none, none)) -> TariffPlan {
+fn plan(term: Term, price: Amount, season: (When?, When?) = (none, none)) -> TariffPlan {
   TariffPlan { term, price, season, lengths: none, quay: none }
 }
 
@@ -169,35 +169,22 @@ fn refund_or_none(contract: Contract, tariffs: [Tariff], leaving: Date) -> Money
   quote.refund
 }
 
-// An owner gets the quote that they'd have had on the day, whatever is listed afterward. Drawn
-// perks seldom overlap, so this adds one that's still waiting to be earned when the next is used.
+// An owner gets the quote that they'd have had on the day, whatever is listed afterward.
 test "a perk changes no quote for a date before it was used" (
   marina: Marina,
-  whens: [When; 3],
-  prices: (marinas.Amount, marinas.Amount),
+  waiting: WaitingPerk,
+  next_price: Amount,
   next_earned: When?,
 ) {
-  nights = whens.map(when => marina.night(when)).sorted()
-  var contract = marina.contract()
-  contract.perks.push(Perk {
-    name: "waiting",
-    price: marina.money(prices.0),
-    used_on: nights[0],
-    earned_on: nights[2],
-  })
-
+  var contract = marina.contract_with(waiting)
   so_far = Schedule(contract, marina.all_tariffs())
 
-  contract.perks.push(Perk {
-    name: "next",
-    price: marina.money(prices.1),
-    used_on: nights[1],
-    earned_on: next_earned.map(when => marina.earned_on(when)),
-  })
-
+  used_on = marina.night_during(waiting)
+  earned_on = next_earned.map(when => marina.earned_on(when))
+  contract.perks.push(marina.perk("next", next_price, used_on, earned_on))
   with_next = Schedule(contract, marina.all_tariffs())
 
-  for leaving in so_far.leaving_dates().filter(date => date < nights[1]) {
+  for leaving in so_far.leaving_dates().filter(date => date < used_on) {
     on_the_day = so_far.quote(leaving) catch :no_tariff(_) { break }
     expect with_next.quote(leaving) == on_the_day
   }

@@ -199,3 +199,21 @@ pub fn Marina.contract(self) -> Contract {
 }
 
 pub fn Marina.schedule(self) -> Schedule { Schedule(@contract(), @all_tariffs()) }
+
+// Drawn perks are seldom still waiting to be earned when something else happens, so a test can add
+// one that is. It's used on the earliest of three nights, and earned on the latest.
+pub data WaitingPerk { price: Amount, whens: [When; 3] }
+
+// Returns those three nights in order. They may be the same.
+pub fn Marina.nights_of(self, waiting: WaitingPerk) -> List<Date> {
+  waiting.whens.map(when => @night(when)).sorted()
+}
+
+pub fn Marina.night_during(self, waiting: WaitingPerk) -> Date { @nights_of(waiting)[1] }
+
+pub fn Marina.contract_with(self, waiting: WaitingPerk) -> Contract {
+  nights = @nights_of(waiting)
+  var contract = @contract()
+  contract.perks.push(@perk("waiting", waiting.price, nights[0], nights[2]))
+  contract
+}

@@ -1,5 +1,5 @@
 import ./by_hand { Worked, boat_for, fee, perk_payment, tariff_payment }
-import ./marinas { Amount, Length, Marina, When }
+import ./marinas { Amount, Length, Marina, WaitingPerk, When }
 import ./printed { money, rows, signed_money }
 import ./samples { change, contract, date, lift, tariff, tariff_by_the_meter }
 
@@ -279,21 +279,18 @@ test "a statement lists each held night once, and adds up" (marina: Marina, when
   }
 }
 
-// Drawn perks seldom overlap, so this adds one that's used while another is waiting to be earned.
 test "a waiver's wording is true of the date that it names" (
   marina: Marina,
-  whens: [When; 3],
-  prices: (Amount, Amount),
+  waiting: WaitingPerk,
+  next_price: Amount,
   next_earned: When?,
 ) {
-  nights = whens.map(when => marina.night(when)).sorted()
-  var agreed = marina.contract()
-  agreed.perks.push(marina.perk("waiting", prices.0, nights[0], nights[2]))
+  var agreed = marina.contract_with(waiting)
   earned_on = next_earned.map(when => marina.earned_on(when))
-  agreed.perks.push(marina.perk("next", prices.1, nights[1], earned_on))
+  agreed.perks.push(marina.perk("next", next_price, marina.night_during(waiting), earned_on))
 
   schedule = Schedule(agreed, marina.all_tariffs())
-  for night in nights {
+  for night in marina.nights_of(waiting) {
     expect_to_add_up(marina, schedule, night)
     expect_to_add_up(marina, schedule, night.plus_days(-1) else panic("it's in the calendar"))
   }
@@ -318,14 +315,11 @@ fn ending_before(night: Date, tariffs: [Tariff]) -> List<Tariff> {
 // a perk that's earned on that night or later.
 test "a refund has a note or a mark exactly when missing tariffs could raise it" (
   marina: Marina,
-  whens: [When; 3],
-  price: Amount,
+  waiting: WaitingPerk,
   given_when: When,
 ) {
-  [used_on, cut, earned_on] = whens.map(when => marina.night(when)).sorted() else panic("it has 3")
-  var agreed = marina.contract()
-  agreed.perks.push(marina.perk("waiting", price, used_on, earned_on))
-  listed = ending_before(cut, marina.all_tariffs())
+  agreed = marina.contract_with(waiting)
+  listed = ending_before(marina.night_during(waiting), marina.all_tariffs())
   schedule = Schedule(agreed, listed)
 
   // The last date that can be priced is that of the first night with no tariff.
@@ -356,20 +350,20 @@ test "a refund has a note or a mark exactly when missing tariffs could raise it"
 // its own, while a perk is waiting to be earned.
 test "changes from the leaving date on only alter a refund if its statement says so" (
   marina: Marina,
-  whens: [When; 3],
-  prices: (Amount, Amount),
+  waiting: WaitingPerk,
+  season_price: Amount,
   length: Length,
 ) {
-  nights = whens.map(when => marina.night(when)).sorted()
-  var agreed = marina.contract()
-  agreed.perks.push(marina.perk("waiting", prices.0, nights[0], nights[2]))
-  agreed.changes.retain(listed => listed.on != nights[1])
-  agreed.changes.push(Change { on: nights[1], berth: "west", boat_length: Meters(length) })
+  var agreed = marina.contract_with(waiting)
+  moved_on = marina.night_during(waiting)
+  agreed.changes.retain(listed => listed.on != moved_on)
+  agreed.changes.push(Change { on: moved_on, berth: "west", boat_length: Meters(length) })
 
   year = Season { first_night: agreed.starts, last_night: marina.day(365) }
-  in_east = Tariff { ..tariff(:seasonal, marina.money(prices.1)), season: year, berths: ["east"] }
+  price = marina.money(season_price)
+  in_east = Tariff { ..tariff(:seasonal, price), season: year, berths: ["east"] }
   schedule = Schedule(agreed, marina.all_tariffs() + [in_east])
-  for leaving in [agreed.starts] + nights {
+  for leaving in [agreed.starts] + marina.nights_of(waiting) {
     statement = schedule.statement(leaving) catch :no_tariff(_) { continue }
     if statement.contains("\nNote: changes listed from ") { continue }
 
