@@ -1,6 +1,6 @@
 import ./marinas { Marina, When, months_from }
 import ./printed { money, rows, signed_money }
-import ./samples { contract, date, lift, season, tariff }
+import ./samples { contract, date, lift, nights_at_10, schedule_for, season, tariff }
 
 // A contract for 2026, with nights at 10 until the end of June.
 fn at_price(annual_price: Price) -> Schedule {
@@ -46,13 +46,12 @@ test "the refund can run out on the last date that can be priced" {
   expect at_price(1810).refund_runs_out() == date("2026-07-01")
   expect at_price(1810.01).refund_runs_out() is none
 
-  whole_year = Schedule(contract("2026-01-01", 3640), [tariff(:nightly, 10)])
+  whole_year = Schedule(contract("2026-01-01", 3640), nights_at_10)
   expect whole_year.refund_runs_out() == date("2026-12-31")
 }
 
 test "the refund hasn't run out while a perk can still be earned" {
-  perks: List<Perk> = [lift(5000, "2026-01-01", "2026-02-01")]
-  schedule = Schedule(Contract { ..contract("2026-01-01", 1000), perks }, [tariff(:nightly, 10)])
+  schedule = schedule_for(nights_at_10, [lift(5000, "2026-01-01", "2026-02-01")])
   expect schedule.refund_runs_out() == date("2026-04-11")
 }
 

@@ -1,7 +1,7 @@
 // Short ways to write the library's inputs in tests.
 
 import time { Date }
-import ./berth { BoatLength, Change, Contract, Perk, Price, Season, Tariff, Term }
+import ./berth { BoatLength, Change, Contract, Perk, Price, Schedule, Season, Tariff, Term }
 
 pub fn date(text: Str) -> Date { Date.parse(text) else panic("not a date") }
 
@@ -18,6 +18,9 @@ pub fn tariff_by_the_meter(term: Term, price_per_meter: Price) -> Tariff {
   Tariff { ..tariff(term, 0), price: none, price_per_meter }
 }
 
+pub const nights_at_10: List<Tariff> = [tariff(:nightly, 10)]
+pub const nights_and_weeks: List<Tariff> = [tariff(:nightly, 40), tariff(:weekly, 180)]
+
 // A contract for a boat of 10 meters in berth A1.
 pub fn contract(starts: Str, annual_price: Price = 4000) -> Contract {
   Contract { starts: date(starts), annual_price, berth: "A1", boat_length: 10 }
@@ -29,4 +32,9 @@ pub fn change(on: Str, berth: Str, boat_length: BoatLength) -> Change {
 
 pub fn lift(price: Price, used_on: Str, earned_on: Str? = none) -> Perk {
   Perk { name: "lift", price, used_on: date(used_on), earned_on: earned_on.map(on => date(on)) }
+}
+
+// The schedule of a contract for 2026, at an annual price of 1,000.
+pub fn schedule_for(tariffs: [Tariff], perks: [Perk] = []) -> Schedule {
+  Schedule(Contract { ..contract("2026-01-01", 1000), perks }, tariffs)
 }

@@ -1,14 +1,8 @@
 import ./by_hand { Worked, boat_for, fee, perk_payment, tariff_payment }
 import ./marinas { Amount, Length, Marina, WaitingPerk, When }
 import ./printed { money, rows, signed_money }
-import ./samples { change, contract, date, lift, tariff, tariff_by_the_meter }
-
-// A contract for 2026 at 1,000, with nights at 40 and weeks at 180.
-fn with_perks(perks: [Perk]) -> Schedule {
-  Schedule(Contract { ..contract("2026-01-01", 1000), perks }, [
-    tariff(:nightly, 40),
-    tariff(:weekly, 180),
-  ])
+import ./samples {
+  change, contract, date, lift, nights_and_weeks, schedule_for, tariff, tariff_by_the_meter,
 }
 
 test "a statement lists the stays, the perks and the totals" {
@@ -17,7 +11,7 @@ test "a statement lists the stays, the perks and the totals" {
     lift(20, "2026-01-03", "2026-01-10"),
     lift(70, "2026-03-01"),
   ]
-  expect with_perks(perks).statement(date("2026-01-16")) == """
+  expect schedule_for(nights_and_weeks, perks).statement(date("2026-01-16")) == """
     Contract from 2026-01-01, leaving on 2026-01-16 after 15 nights
 
     Tariff   First night  Last night  Nights       Price  Charge
@@ -39,7 +33,7 @@ test "a statement lists the stays, the perks and the totals" {
 }
 
 test "a statement leaves out the tables that would be empty" {
-  expect with_perks([]).statement(date("2026-01-01")) == """
+  expect schedule_for(nights_and_weeks).statement(date("2026-01-01")) == """
     Contract from 2026-01-01, leaving on 2026-01-01 after 0 nights
 
     Stays         0.00
@@ -52,16 +46,17 @@ test "a statement leaves out the tables that would be empty" {
 }
 
 test "a statement says why a charge was waived" {
-  late = with_perks([]).statement(date("2026-02-12"))
+  late = schedule_for(nights_and_weeks).statement(date("2026-02-12"))
   expect late.contains("Waived, as above the annual price    -80.00\n")
 
-  almost_earned = with_perks([lift(150, "2026-01-01", "2026-01-03")]).statement(date("2026-01-02"))
+  perks = [lift(150, "2026-01-01", "2026-01-03")]
+  almost_earned = schedule_for(nights_and_weeks, perks).statement(date("2026-01-02"))
   expect almost_earned.contains("Waived, to match leaving on 2026-01-03   -110.00\n")
 }
 
 test "a later perk that leaves the named date's refund alone doesn't change the wording" {
   next = each(lift(0, "2026-01-03"), lift(70, "2026-01-03", "2026-01-03"), lift(70, "2026-01-04"))
-  schedule = with_perks([lift(150, "2026-01-01", "2026-01-03"), next])
+  schedule = schedule_for(nights_and_weeks, [lift(150, "2026-01-01", "2026-01-03"), next])
   statement = schedule.statement(date("2026-01-02"))
   expect statement.contains("Waived, to match leaving on 2026-01-03   -110.00\n")
 }
@@ -70,13 +65,14 @@ test "a later perk that's itself waived in full doesn't change the wording" {
   // The second week is paid for in full by the 13th, so staying on to earn the next perk costs
   // nothing.
   perks: List<Perk> = [lift(500, "2026-01-01", "2026-01-13"), lift(70, "2026-01-11", "2026-01-14")]
-  statement = with_perks(perks).statement(date("2026-01-10"))
+  statement = schedule_for(nights_and_weeks, perks).statement(date("2026-01-10"))
   expect statement.contains("Waived, to match leaving on 2026-01-13   -400.00\n")
 }
 
 test "a name can't add a line to a statement" {
   forged = Perk { ..lift(1, "2026-01-01"), name: "lift\nRefund 9,999.00" }
-  expect not with_perks([forged]).statement(date("2026-01-02")).contains("\nRefund 9")
+  statement = schedule_for(nights_and_weeks, [forged]).statement(date("2026-01-02"))
+  expect not statement.contains("\nRefund 9")
 }
 
 test "stays share a line by their charged length, and not by their boat or their price" {
