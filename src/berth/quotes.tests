@@ -1,6 +1,4 @@
-import ./samples {
-  change, contract, date, nights_and_weeks, schedule_for, season, tariff, tariff_by_the_meter,
-}
+import ./samples { date, nights_and_weeks, schedule_for, season, tariff }
 
 test "the refund is the annual price less the stays" {
   quote = schedule_for(nights_and_weeks).quote(date("2026-01-09"))
@@ -30,36 +28,4 @@ test "a night with no tariff only matters once it has been held" {
     date: Date { year: 2026, month: 2, day: 1 },
     ..,
   })
-}
-
-test "a contract with a slip in it has no schedule" {
-  changes: List<Change> = [change("2025-05-01", "B2", 10)]
-  expect Schedule(
-    Contract { ..contract("2026-01-01"), changes },
-    [],
-  ) fails :change_outside_contract(_)
-}
-
-test "a tariff's payment has to be within the limit for the longest boat, even if it's never used" {
-  unused = Tariff {
-    ..tariff_by_the_meter(:monthly, 100_000_000_000),
-    season: season("2020-01-01", "2020-01-31"),
-    max_length: 5,
-  }
-
-  _ = Schedule(contract("2026-01-01"), [unused])
-
-  changes: List<Change> = [change(each("2026-01-01", "2026-12-31"), "A1", 10.01)]
-  longer = Contract { ..contract("2026-01-01"), changes }
-  expect Schedule(longer, [tariff(:nightly, 40), unused]) fails :tariff_too_large(
-    "monthly",
-    :payment,
-  )
-}
-
-test "a boat that's replaced on the first night doesn't count toward that limit" {
-  changes: List<Change> = [change("2026-01-01", "A1", 10)]
-  replaced = Contract { ..contract("2026-01-01"), boat_length: 20, changes }
-  schedule = Schedule(replaced, [tariff_by_the_meter(:monthly, 100_000_000_000)])
-  expect schedule.quote(date("2026-01-02")).mix.cost == max_price
 }

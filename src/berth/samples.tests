@@ -34,7 +34,17 @@ pub fn lift(price: Price, used_on: Str, earned_on: Str? = none) -> Perk {
   Perk { name: "lift", price, used_on: date(used_on), earned_on: earned_on.map(on => date(on)) }
 }
 
+pub fn lift_by_the_meter(price_per_meter: Price, used_on: Str, earned_on: Str? = none) -> Perk {
+  Perk { ..lift(0, used_on, earned_on), price: none, price_per_meter }
+}
+
 // The schedule of a contract for 2026, at an annual price of 1,000.
 pub fn schedule_for(tariffs: [Tariff], perks: [Perk] = []) -> Schedule {
   Schedule(Contract { ..contract("2026-01-01", 1000), perks }, tariffs)
+}
+
+// The boat is 10 m long, and 12.5 m from 1 February.
+pub fn with_longer_boat(perks: [Perk]) -> Schedule {
+  changes: List<Change> = [change("2026-02-01", "A1", 12.5)]
+  Schedule(Contract { ..contract("2026-01-01"), changes, perks }, nights_at_10)
 }

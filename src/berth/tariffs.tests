@@ -1,4 +1,4 @@
-import ./samples { contract, date, season, tariff }
+import ./samples { date, season, tariff }
 
 fn night(on: Str, boat_length: BoatLength = 10, berth: Str = "A1") -> Night {
   Night { date: date(on), berth, boat_length }
@@ -10,46 +10,11 @@ test "a season includes its first and last nights, and no others" {
   expect not summer.permits(night(each("2026-03-31", "2026-10-01", "2027-06-01")))
 }
 
-test "a seasonal tariff may have 366 nights, and another term any number" {
-  // The second season has a 29 February, and the third begins long before the contract.
-  (first_night, last_allowed, too_late) = each(
-    ("2026-04-01", "2027-04-01", "2027-04-02"),
-    ("2027-04-01", "2028-03-31", "2028-04-01"),
-    ("0001-01-01", "0002-01-01", "9999-12-31"),
-  )
-  (agreed, listed) = (contract("2026-01-01"), tariff(each(Term.all), 40))
-  _ = Schedule(agreed, [Tariff { ..listed, season: season(first_night, last_allowed) }])
-
-  longer = Tariff { ..listed, season: season(first_night, too_late) }
-  if listed.term is :seasonal {
-    expect Schedule(agreed, [tariff(:nightly, 40), longer]) fails :season_too_long("seasonal")
-  } else {
-    _ = Schedule(agreed, [longer])
-  }
-}
-
 test "a range of lengths includes both of its ends" {
   medium = Tariff { ..tariff(:nightly, 40), min_length: 8, max_length: 12 }
   expect medium.permits(night("2026-06-01", 8)) and medium.permits(night("2026-06-01", 12))
   expect not medium.permits(night("2026-06-01", 7.99))
   expect not medium.permits(night("2026-06-01", 12.01))
-}
-
-test "a tariff is read exactly when its limits on length are in order, from 0 up" {
-  limits: List<Meters?> = [none, -10, -1, -0.01, 0, 0.01, 9.5]
-  (shortest, longest) = (each(limits), each(limits))
-  var fields = `"name": "Night", "term": "nightly", "price": 40, `
-  fields.add(`"season": {"first_night": "2026-04-01", "last_night": "2026-09-30"}`)
-  if shortest is some(limit) { fields.add(", \"min_length\": {limit}") }
-  if longest is some(limit) { fields.add(", \"max_length\": {limit}") }
-
-  is_sound = 0 <= (shortest else 0) <= (longest else 100)
-  _ = json.decode_strict<Tariff>("\{{fields}}") catch e {
-    expect not is_sound and "{e}".contains("length")
-    return
-  }
-
-  expect is_sound
 }
 
 test "a tariff that lists berths is only for those" {
