@@ -138,12 +138,14 @@ fn Contract.check_dates_and_berths(self) fails ContractError {
   }
 }
 
-// No berth's name has white space at either end, one payment never buys more than a year, and no
-// payment is too large.
 pub spec fn are_valid_tariffs(tariffs: [Tariff], nights: [Night]) -> Bool {
-  are_chargeable(tariffs, nights) and every tariff in tariffs {
-    (every berth in tariff.berths { is_trimmed(berth) }) and not buys_over_a_year(tariff)
-  }
+  are_chargeable(tariffs, nights)
+    and every tariff in tariffs { has_valid_berths_and_season(tariff) }
+}
+
+// No berth's name has white space at either end, and one payment never buys more than a year.
+pub spec fn has_valid_berths_and_season(tariff: Tariff) -> Bool {
+  (every berth in tariff.berths { is_trimmed(berth) }) and not buys_over_a_year(tariff)
 }
 
 // Each tariff has a payment for the boat of each night, whether or not it's permitted then.
@@ -186,9 +188,7 @@ fn check_tariffs(tariffs: [Tariff], nights: [Night]) fails ContractError {
   claim if fails error { is_mistake_in_tariffs(error, tariffs, nights) }
 
   for index, tariff in tariffs {
-    invariant every checked in tariffs[..index] {
-      (every berth in checked.berths { is_trimmed(berth) }) and not buys_over_a_year(checked)
-    }
+    invariant every checked in tariffs[..index] { has_valid_berths_and_season(checked) }
 
     for berth in tariff.berths {
       if not is_trimmed(berth) { fail :untrimmed_tariff_berth(tariff.name, berth) }
@@ -200,11 +200,21 @@ fn check_tariffs(tariffs: [Tariff], nights: [Night]) fails ContractError {
     }
   }
 
+  // Without this step, the search takes far longer.
+  prove every tariff in tariffs { has_valid_berths_and_season(tariff) }
+
   // This is a second pass, so that any tariff's berth or season is named before a payment.
   longest = nights.max_by(night => night.boat_length) else never
   for tariff in tariffs {
     _ = tariff.rate().payment(longest.boat_length) catch excess {
       fail :tariff_too_large(tariff.name, excess)
     }
+  }
+
+  // It's enough to have tried the longest boat.
+  prove every tariff in tariffs {
+    every night in nights { is_chargeable(tariff.rate(), night.boat_length) }
+  } by {
+    shorter_pays_no_more(tariff.rate(), night.boat_length, longest.boat_length)
   }
 }
