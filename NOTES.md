@@ -19,14 +19,14 @@
 These are the ones that neither SPEC.md nor README.md gives.
 
 ### Dates and stays
-- The night of the leaving date isn't held, so leaving on the first day costs no nights.
 - A contract ends on the same date of the next year, or on 28 February if it began on the 29th. Leaving on or after that date isn't early, and is refused.
 - A week or a month may be cut short. It's charged in full, and only the nights that it's used for have to be in its season and for its boat lengths and berths.
-- A month ends on the morning of the same day of the next month, or of that month's last day if it has no such day. A month whose first night is the last day of a calendar month ends on the morning of the next month's last day, so one from 30 November runs to 31 December.
-- A change of boat or berth doesn't change the annual price. Top-up payments aren't modeled.
+- A month ends on the morning of the same day of the next month, or of that month's last day if it has no such day. README.md has the exception for one that starts on a month's last day.
 - A stay may run on through a change of boat or berth if its tariff is for both. The cheapest mix weighs that against ending it at the change.
 
 ### Statements and comparisons
+- Stays that follow each other share a line just when they have the same tariff and the same charged length, if any.
+- A waiver names the annual price if that's what is retained. Otherwise it names the first later date until which staying on would cost what is retained.
 - A perk that's dated after the leaving date is shown as not used by then, and makes no difference to the refund. So a waiver matches leaving on a later date without any perk that's used meanwhile, and that date's own refund may be smaller. Just where it differs, the waiver's line ends "without later perks".
 - The leaving fee's line always has the whole fee for the leaving date, and any waiver comes on the next line.
 - A table has the column "By the meter" just when one of its own lines is priced that way, and a perk fills it whatever its standing.
@@ -36,6 +36,7 @@ These are the ones that neither SPEC.md nor README.md gives.
 - Another date in a comparison that can't be priced is listed with the reason, and doesn't stop the refund.
 
 ### Input
+- If `--leaving` is given twice, the last one counts.
 - White space around a berth's name means Unicode's White_Space characters, which include the no-break space but not the zero-width ones, such as U+200B. An empty name is allowed.
 - If a perk's `earned_on` is after the contract's last night, no early leaver earns the perk.
 - A `leaving_fee_percent` of null is the same as leaving it out.

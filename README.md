@@ -1,13 +1,50 @@
 # Leaving a Berth Early
 
-A library, and a small command, that refund an abandoned annual marina contract. The nights that were held are repriced as the cheapest permitted mix of seasonal, monthly, weekly and nightly stays, perks that weren't earned and any fee for leaving are charged, and the rest of the annual price goes back to the owner.
+A boat owner who prepaid for a year at a marina sells up in August, and asks for the rest back. This library, and the small command that drives it, work out that refund. The nights that were held are repriced as the cheapest permitted mix of seasonal, monthly, weekly and nightly stays. The marina also charges for perks that weren't earned and any fee for leaving, and the rest of the annual price goes back to the owner.
 
-## The command
-Build it with `stet build`, and then run:
+## An example
+This contract is examples/contract.json. Its owner had two free perks in May, and moved to another berth with a longer boat in June.
 
+    {
+      "starts": "2026-04-01",
+      "annual_price": 4800.00,
+      "berth": "A7",
+      "boat_length": 9.5,
+      "changes": [
+        { "on": "2026-06-20", "berth": "C2", "boat_length": 11.2 }
+      ],
+      "perks": [
+        { "name": "Lift ashore", "price": 260.00, "used_on": "2026-05-09" },
+        { "name": "Hull wash", "price": 85.00, "used_on": "2026-05-10", "earned_on": "2026-07-01" }
+      ]
+    }
+
+The marina's short-stay prices are the ten tariffs in [examples/tariffs.json](examples/tariffs.json). This is the first:
+
+    {
+      "name": "Summer night, to 10 m", "term": "nightly", "price": 34.00,
+      "season": { "first_night": "2026-04-01", "last_night": "2026-09-30" },
+      "max_length": 10
+    }
+
+To see the refund for leaving on 14 August, build the command and run it from the top of the project:
+
+    stet build
     tmp/main examples/contract.json examples/tariffs.json --leaving 2026-08-14
 
-It lists the stays and the perks, and ends with:
+It prints a statement, and then a comparison with other leaving dates:
+
+    Contract from 2026-04-01, leaving on 2026-08-14 after 135 nights
+
+    Tariff                 First night  Last night  Nights       Price    Charge
+    Summer month, to 10 m  2026-04-01   2026-05-31      61  2 x 590.00  1,180.00
+    Summer week, to 10 m   2026-06-01   2026-06-14      14  2 x 185.00    370.00
+    Summer night, to 10 m  2026-06-15   2026-06-19       5   5 x 34.00    170.00
+    Summer month, to 13 m  2026-06-20   2026-08-13      55  2 x 720.00  1,440.00
+
+    Perk         Used on     Standing    Charge
+    Lift ashore  2026-05-09  not earned  260.00
+    Hull wash    2026-05-10  earned        0.00
 
     Stays     3,160.00
     Perks       260.00
@@ -25,42 +62,20 @@ It lists the stays and the perks, and ends with:
     2026-09-14    890.00     -490.00
     2026-12-11      0.00   -1,380.00
 
-Those dates are a day, a week and a month either side, and the day that the refund runs out. To choose your own, add `--compare DATE` for each, or `--all-dates`. The command exits with 1 if the leaving date can't be priced, 2 for a mistake in the options or the files, and 3 if its output was lost, or the usual 141 if it was piped to a program that stopped reading.
+Those dates are a day, a week and a month either side, and the day that the refund runs out. To choose your own, add `--compare DATE` for each, or `--all-dates`.
 
-An owner pays no more than they would for staying on, to earn a perk or to lower a leaving fee. Working that out takes tariffs for those later nights. If the lack of them could have lowered the refund, the totals are followed by:
+The command exits with 1 if the leaving date can't be priced, and with 2 for a mistake in the options or the files. It exits with 3 if its output was lost, or with the usual 141 if it was piped to a program that stopped reading.
 
-    Note: the refund could be larger if the nights from 2026-10-01 had tariffs.
+## How a refund is worked out
+These are the main rules, and [NOTES.md](NOTES.md) has the finer ones.
 
-Another date's line in the comparison is marked exactly when that date's own statement has this note, with the same night:
+### Stays
+The owner pays for each night from the start of the contract, up to but not including the night of the leaving date. A stay is one payment of a tariff, for an unbroken run of nights. It lasts at most one night, seven nights, a month or the tariff's season, and it may start on any date. On each of its nights, the tariff has to be in season, and be for that night's boat and berth.
 
-    2026-09-28    940.00     -540.00  could be larger with tariffs from 2026-10-01
+A leaving date can't be priced if it's outside the contract's year, or if a night that was held has no tariff. The refusal says which, and names the first such night.
 
-Staying on is also priced by the changes that are listed, even if they never happened. If there's a change on or after the leaving date, and the statement has a perk that's "not earned" or a leaving fee above 0.00, a last note gives the date of the earliest such change. It marks no line of the comparison, and neither note changes a figure or the exit code.
-
-    Note: changes listed from 2026-06-10 on can alter the refund.
-
-### The files
-Both are JSON, as in examples/. Dates are written as 2026-08-14. Prices and lengths in meters have at most two decimal places. An unknown field is refused.
-
-| Record | Fields | Optional fields |
-|-|-|-|
-| The contract | `starts`, `annual_price`, `berth`, `boat_length` | `changes`, `perks`, `leaving_fee_percent` |
-| A change | `on`, and the `berth` and `boat_length` from that night | |
-| A perk | `name`, `price` or `price_per_meter`, `used_on` | `earned_on`, the first leaving date on which it's free. Without it, any early leaver pays |
-| A tariff | `name`, `price` or `price_per_meter`, `term` (`nightly`, `weekly`, `monthly` or `seasonal`), `season` (`first_night` and `last_night`) | `min_length` and `max_length`, both inclusive and at least 0, and `berths`, if it's only for some |
-
-These slips are refused, whether or not they'd change a figure:
-- A berth's name that begins or ends with any Unicode white space, in the contract, a change or a tariff. Spaces inside a name are allowed.
-- A seasonal tariff whose season has more than 366 nights, counting its first and last. The other terms may have a season of any length.
-- An `earned_on` before the contract's first night. Any other date is allowed, even one before the perk's use.
-
-These slips aren't refused, and each can change the refund:
-- "c2" and "C2" are the same berth, but a misspelling such as "C 2" or "C02" goes unnoticed, and loses the tariffs that list the real one.
-- An empty list of `berths` means all of them.
-- A lift that's taken on the way out must be dated no later than the leaving date to be charged.
-- A season that still has last year's dates doesn't repeat, so its tariff is lost for this year's nights.
-- Where tariffs overlap by mistake, as when a `max_length` is left off or an old price is still in season, the cheaper one wins.
-- A perk that's entered twice is charged twice.
+### Perks
+A perk is something that came free with the contract, such as a lift ashore. It's charged if it was used on or before the leaving date, unless the owner earned it by leaving on or after its `earned_on`.
 
 ### Prices by the meter
 A tariff or a perk may give `price_per_meter` in place of `price`, and the two kinds may be mixed. With it, these may be given too:
@@ -101,12 +116,14 @@ It lists these stays:
 
 A stay is charged on the longest boat of the nights that it's used for, while `min_length` and `max_length` go by the boat's real length. A perk is charged on the boat for the night of its `used_on`, counting a change on that date. So lifting out the old boat on the day of a change needs a flat `price`.
 
-No payment may be above 1,000,000,000,000.00. Each tariff is checked for the longest boat of the contract's nights, even if it would never be used.
-
 ### A fee for leaving early
 A contract may give `leaving_fee_percent`, from 0 to 100, with at most two decimal places. The fee is that percentage of the annual price, times the nights left, divided by the 365 or 366 nights of the contract's year. The nights left run from the leaving date's own to the contract's last. It's rounded once, to the nearest cent, with half a cent going up.
 
-The fee is charged beside the stays and the perks, on every date, and the marina still keeps no more than the annual price. Whenever the field is given, even as 0, the totals have a line for it. With `"leaving_fee_percent": 10` in the example contract, leaving on 2026-08-14 gives:
+The fee is charged beside the stays and the perks. Whenever the field is given, even as 0, the totals have a line for it. This runs the example contract with a fee of 10%:
+
+    tmp/main examples/contract_with_fee.json examples/tariffs.json --leaving 2026-08-14
+
+Its totals are:
 
     Stays                                    3,160.00
     Perks                                      260.00
@@ -116,16 +133,96 @@ The fee is charged beside the stays and the perks, on every date, and the marina
     Prepaid                                  4,800.00
     Refund                                   1,085.42
 
-The fee falls each night, and this owner's last month is paid for until 20 August. Leaving later must never refund more, so what they'd save by staying until then is waived. On a seasonal tariff, that can be most of the fee.
+### Waivers
+Leaving later must never give a larger refund. But the fee falls each night, and a perk's charge vanishes on the day that it's earned, so staying on can cost less than leaving. The marina therefore retains the lowest of these three amounts, and waives the rest of its charges:
+- The stays, perks and fee for the leaving date.
+- The annual price.
+- The least that it would cost to stay on until a later date that can be priced. That's the later date's stays and fee, and the perks already used that still wouldn't be earned.
 
-[NOTES.md](NOTES.md) has the finer rules.
+In the totals above, the owner's last month is paid for until 20 August, when the fee would be 7.89 lower. So that much is waived.
+
+### Notes on a statement
+A waiver depends on the tariffs and changes that are listed for nights that were never held. A statement has a note under its totals when either of those could matter.
+
+The note about missing tariffs names the contract's first night that has no tariff. It's given exactly when the refund would be larger if that night and all those after it were free:
+
+    Note: the refund could be larger if the nights from 2026-10-01 had tariffs.
+
+Another date's line in the comparison is marked exactly when that date's own statement has this note:
+
+    2026-09-28    940.00     -540.00  could be larger with tariffs from 2026-10-01
+
+The note about changes names the earliest change on or after the leaving date. It's given exactly when there is such a change, and the statement has a perk that's "not earned" or a leaving fee above 0.00. It marks no line of the comparison.
+
+    Note: changes listed from 2026-06-10 on can alter the refund.
+
+## The files
+Both files are JSON. Dates are written as 2026-08-14. Prices, and lengths in meters, have at most two decimal places.
+
+| Record | Fields | Optional fields |
+|-|-|-|
+| The contract | `starts`, `annual_price`, `berth`, `boat_length` | `changes`, `perks`, `leaving_fee_percent` |
+| A change | `on`, and the `berth` and `boat_length` from that night | |
+| A perk | `name`, `price` or `price_per_meter`, `used_on` | `earned_on`, the first leaving date on which it's free. Without it, any early leaver pays |
+| A tariff | `name`, `price` or `price_per_meter`, `term` (`nightly`, `weekly`, `monthly` or `seasonal`), `season` (`first_night` and `last_night`) | `min_length` and `max_length`, both inclusive and at least 0, and `berths`, if it's only for some |
+
+### Mistakes that are refused
+Each record is checked as it's read. It's refused if:
+- It has an unknown field.
+- A price isn't from 0 to 1,000,000,000,000.00, or another number is outside the range that's given above. A boat's length has to be above 0.
+- A tariff or a perk doesn't have just one kind of price, or gives `round_up_to` or `min_charged_length` with a flat one.
+- A season ends before it begins, or `min_length` is above `max_length`.
+- The contract starts in the year 9999.
+
+The contract and the tariffs are then checked as a whole. Whether or not it would change a figure, they're refused if:
+- A change or a perk's use is dated outside the contract's year, or two changes share a date.
+- An `earned_on` is before the contract's first night.
+- A berth's name begins or ends with white space, in the contract, a change or a tariff.
+- A seasonal tariff's season has more than 366 nights, counting its first and last. The other terms may have a season of any length.
+- The limit on a price is passed by a perk's payment, by the perks that are owed on any one date, or by a tariff's payment for the longest boat of the contract's nights.
+- The charged length for one of those payments doesn't fit in 64 bits of centimeters.
+
+### Mistakes that go unnoticed
+Each of these can change the refund:
+- A misspelled berth loses the tariffs that list the real one. Only the case of the letters A to Z is ignored, so "c2" is "C2", but "C 2" and "C02" aren't, and "ö7" isn't "Ö7".
+- An empty list of `berths` means all of them.
+- A lift that's taken on the way out must be dated no later than the leaving date to be charged.
+- A season that still has last year's dates doesn't repeat, so its tariff is lost for this year's nights.
+- Where tariffs overlap by mistake, as when a `max_length` is left off or an old price is still in season, the cheaper one wins.
+- A perk that's entered twice is charged twice.
+- A perk's `earned_on` may be before its `used_on`, which makes it free.
+
+## Limits
+- A month can't run from one tariff into the next, even at the same price. So listing one monthly price as a summer tariff and a winter one can lower a refund.
+- Months in a row through 28 February can gain nights, since a month that starts on a calendar month's last day runs to the next one's last day. Two months from 28 January 2026 reach 31 March.
+- One night in a berth that a seasonal tariff isn't for breaks the stay. That can lose the seasonal price, or charge it twice.
+- One night with a longer boat raises the price of a whole stay by the meter, even if that's a season.
+- A change of boat or berth doesn't change the annual price. There's no field for a top-up that was paid for it, so that isn't refunded.
+- A perk that wasn't earned can be waived in full, as when a season that's already charged runs until it's earned. So can most of a leaving fee.
+- A comparison keeps each perk's date. So it doesn't charge an earlier leaving date for the lift on the way out, though that owner would need one too.
+- Very long lists of berths slow down seasonal tariffs. A hundred year-long seasons that are all for one boat, and that each list 2,000 berths, take about 20 seconds, or five times that if the contract types its berth in another case.
 
 ## The library
-It's the package in src/berth, which only computes on what it's given. To use it in another project, run `stet add PATH/src/berth marina/berth` there, and write `import marina/berth`. [demo/main.stet](demo/main.stet) is a short program to start from.
+The library is the package in src/berth, which only computes on what it's given. To use it in another project, run `stet add PATH/src/berth marina/berth` there. This returns a statement, given the text of the two files:
+
+    import json
+    import marina/berth { Contract, Schedule, Tariff }
+    import time { Date }
+
+    fn statement(contract_json: Str, tariffs_json: Str, leaving: Date) -> Text {
+      contract = json.decode_strict<Contract>(contract_json)
+      tariffs = json.decode_strict<List<Tariff>>(tariffs_json)
+      Schedule(contract, tariffs).statement(leaving)
+    }
+
+Always read JSON with `json.decode_strict`. Plain `json.decode` skips a misspelled field, such as `leaving_fee_percentage`, and the refund changes with no error.
+
+You can also build the records in code, as [demo/main.stet](demo/main.stet) does. Building one that would be refused as it's read panics, so check your own users' input first.
 
 | Call | What it does |
 |-|-|
 | `Schedule(contract, tariffs)` | Reprices the whole year once, or fails with a `ContractError` |
+| `error.input()` | Says whether that error's mistake is in the `:contract` or the `:tariffs` |
 | `schedule.quote(leaving)` | Returns the stays, the perk charges, the leaving fee and the refund, or fails with a `Refusal` |
 | `quote.missing_tariffs_from`, `quote.later_changes_from` | The dates in the statement's notes about missing tariffs and about changes. Each is none if there's no such note |
 | `quote.leaving_fee`, `quote.nights_left` | The whole fee, before any waiver, and the nights that it's for. It's 0 if the contract gives no percentage |
@@ -136,58 +233,47 @@ It's the package in src/berth, which only computes on what it's given. To use it
 | `schedule.refund_runs_out()` | Returns the first date on which nothing is refunded |
 
 ## What's proved
-These hold for every contract, list of tariffs and leaving date. They're about the figures that the library works out. Reading the files and printing those figures are only tested, and the calendar is taken on trust from Stet's `time` module.
+`stet prove` proves these for every contract, list of tariffs and leaving date. They're about the figures that the library works out, and they take the calendar on trust from Stet's `time` module.
 
-The stays:
-- Each night that was held is paid for by exactly one stay, and no other night is. The stays are in date order.
-- On each night of a stay, its tariff is in season, and is for that night's boat and berth, as the latest change gave them. Berths are matched without regard to the case of the letters A to Z.
-- A stay lasts no longer than its term: one night, seven nights, a month or its season. A month may start on any date. One that starts on the last day of a calendar month ends on the morning of the next month's last day.
-- Months in a row never fall short. From any date, they reach at least the same day that many months on, or that month's last day if it has no such day.
-- No permitted stays within the contract's year cover the nights for less, even if they overlap or run past the leaving date. A stay is an unbroken run of nights, so the cheapest mix can pay for a season twice if the boat spent a night in a berth that the season isn't for.
+The main promises are:
+1. Each night that was held is paid for by exactly one stay, and no other night is.
+2. Each stay keeps to its tariff's season, boat lengths, berths and term.
+3. No permitted stays within the contract's year cover those nights for less, even if they overlap or run past the leaving date.
+4. The marina never retains more than the annual price, and it refunds exactly the rest.
+5. Leaving later never gives a larger refund, for the same contract and tariffs.
 
-The prices:
-- A stay costs its tariff's flat price, or else its price by the meter for the longest boat of the nights that it's used for. A perk by the meter is priced for the boat on the night of its `used_on`.
-- Charged lengths and payments by the meter are as described above, to the cent. A charged length is never below the boat's length or the minimum. Unless it's the minimum, it's less than one `round_up_to` above the boat's length. For one tariff or perk, a shorter boat never has a higher payment.
-- If the boat's length is the same all year, entering each payment as a flat price changes no date's refund, nor which dates can be priced.
+The charges follow the rules above:
+- Each payment by the meter is for the right boat and charged length. It's right to the cent, and so is the leaving fee.
+- A shorter boat never has a higher payment, and a later date never has a higher fee.
+- If the boat's length is the same all year, entering each payment as a flat price changes no refund.
+- Months in a row never fall short of the calendar.
 - The perks that are charged are just those that had been used and not earned.
-- The leaving fee is as described above, to the cent, for every annual price and percentage that's accepted. It's 0 without a percentage, never above the annual price, and never higher for a later date.
-- Those are the charges before any waiver, so an owner may pay less than the whole of the perks and the fee.
+- The marina retains the lowest of the three amounts under "Waivers". That's at least the cost of the stays, unless they cost more than the annual price.
 
-The refund:
-- The marina retains the lowest of three amounts: the annual price; this date's stays, perks and leaving fee; and the least that it would cost to stay on until a later date that can be priced. Staying on costs that later date's stays and leaving fee, and the perks already used that still wouldn't be earned.
-- What's retained is never negative or above the annual price, and the refund is exactly the rest. It's at least the cost of the stays, unless they cost more than the annual price.
-- Leaving later never gives a larger refund. That's for the same contract and tariffs. Listing another change or tariff can alter a refund, even if it's dated after the leaving date.
-- A waiver names the annual price if that's what is retained. Otherwise it names the first later date until which staying on would cost what is retained. Unless another perk is used by then, leaving on that date has the same refund with nothing waived, since less is owed for perks or the fee is lower.
-- `missing_tariffs_from`, the date in the note about missing tariffs, is the contract's first night that has no tariff. It's given exactly when staying on would cost less than what is retained, if that night and all those after it were free. If it isn't given, adding tariffs that start on or after that night can't raise the refund.
-- `later_changes_from`, the date in the note about changes, is that of the earliest change on or after the leaving date. It's given exactly when there's such a change, and a perk has been used and not earned or the leaving fee is above 0.00. If it isn't given, the contract without its changes from that leaving date on has the same refund, so long as it's still within the limits on prices and lengths.
-- A date is refused exactly when it's outside the contract's year, or a night that was held has no tariff. The refusal says which, and names the first such night.
-
-Statements and comparisons:
-- A statement's lines of stays have each held night once, in order, under the tariff that pays for it. Stays that follow each other share a line just when they have the same tariff and charged length. Each line charges one payment for each of its stays, and the lines add up to the cost of the stays.
+An owner can rely on what they're told:
+- A statement's lines of stays have each held night once, in order, and add up to the cost of the stays.
 - A waiver reads "Waived, to match leaving on" a date, with nothing added, exactly when that date has the same refund.
-- A comparison has the leaving date and each date that was asked for once, in order, and no others. Each has its own refund and the difference from the leaving date's, or else its own refusal.
-- Each line that's priced has its own date's `missing_tariffs_from`. If it has none, adding tariffs that start on or after the first unpriced night can't raise its refund. Printing that as a mark is only tested.
+- A comparison has the leaving date and each date that was asked for once, in order. Each has its own refund, difference and date of missing tariffs, or else its own refusal.
+- A quote has the date for each note exactly when the rules above call for it.
+- If a refund has no note or mark about missing tariffs, adding tariffs that start on or after the first night without one can't raise it.
+- If it has no note about changes, it's the same without the changes from the leaving date on, so long as the contract is still within the limits on prices and lengths.
 
-The library's other calls:
-- `Schedule(contract, tariffs)` accepts its input exactly when all of these hold, and an error names a mistake that's really there:
-  - Changes and the uses of perks are dated within the contract's year, no two changes share a date, and no perk's `earned_on` is before the first night.
-  - No berth's name begins or ends with white space, in the contract, a change or a tariff. Which characters count as that is only tested.
-  - No seasonal tariff has a season of more than 366 nights.
-  - The limit on a price isn't passed by a perk's payment, by the perks owed on any one date, or by a tariff's payment for the boat of any night.
-  - The charged lengths for those payments fit in 64 bits of centimeters.
-- Among the dates that can be priced, something is refunded before the date from `refund_runs_out`, and nothing from then on. If it returns no date, something is refunded on all of them.
+A caller can rely on the library:
+- `Schedule` fails exactly when a check of the input as a whole does. Its error names a mistake that's really there, and the right input.
+- A leaving date is refused exactly when it can't be priced, and for the true reason.
+- Among the dates that can be priced, something is refunded before the date from `refund_runs_out`, and nothing from then on.
 - `leaving_dates` returns each date of the contract's year once, in order.
 - None of the calls in the table above panics, short of running out of memory.
 
-## What's checked at run time
-As each record is read or built: that prices are from 0 to the limit, that `leaving_fee_percent` is from 0 to 100, that a tariff or a perk has just one kind of price, and only has `round_up_to` or `min_charged_length` if that's by the meter, that a boat's length and `round_up_to` are above 0, that `min_charged_length` and a tariff's limits on length aren't negative, that a season's dates and a tariff's lengths are in order, and that a contract starts before the year 9999. Reading a record that breaks one of these fails, but building one in code panics, so check your own users' input first.
+The limits on a single record aren't proved. They're checked each time that one is read or built.
 
 ## What's only tested
-- The printed text, apart from a waiver's words. That includes its figures, each perk's line, the leaving fee's line and the column "By the meter". Statements and comparisons for generated marinas are read back, to check that they list each held night once, show the payments, charged lengths and leaving fee that are worked out by hand, add up to their totals, end with the right notes, word a waiver truly, with "without later perks" where its date's own refund differs, and show each date's own refund, difference and mark. The layout and the wording of errors are only checked on fixed examples.
-- That the claims mean what NOTES.md says. A separate, slow model checks the charges, refund, waiver and refusal for every date of a generated marina's year, and the date on which the refund runs out. Those years include plain and leap Februaries, seasons and perks that reach outside the contract, both kinds of price, and contracts with and without a leaving fee.
-- That a statement has its note about missing tariffs, and another date's line its mark, exactly when a free tariff from that night on really gives a larger refund, on generated marinas.
-- That listing one more perk changes no quote for a date before it was used, on generated marinas.
-- That a leaving fee never raises a refund, or lowers it by more than the fee, on generated marinas.
-- That the white space that's refused around a berth's name is Unicode's, by trying every character.
-- Which dates `dates_around` picks, on generated marinas.
-- On fixed examples: which mix is shown when several cost the same, the price list and the leaving fee that are shown above, that a contract without a fee prints what it did before there were fees, reading the options and the files, and the exit codes 1, 2 and 3.
+`stet test --scripts` runs the tests. These use generated marinas:
+- The printed text is only tested, apart from a waiver's words. Statements and comparisons are read back, to check their nights, payments, fees, totals, notes and marks.
+- A separate, slow model checks that the claims mean what these pages say. It works out the charges, refund, waiver and refusal for every date of the year.
+- The note about missing tariffs is given exactly when a free tariff really does raise the refund.
+- Listing one more perk changes no quote for a date before it was used.
+- A leaving fee never raises a refund, or lowers it by more than the fee.
+- `dates_around` picks the dates that are described above.
+
+Fixed examples check reading the options and the files, the exit codes 1, 2 and 3, the layout, the wording of errors and the commands on this page. They also check which mix is shown when several cost the same, and which of several mistakes is named. Which characters count as white space is tested by trying them all.

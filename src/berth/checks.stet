@@ -21,6 +21,8 @@ pub type Input = contract | tariffs
 
 // Returns the input that has the mistake. Every case is listed, so that a new one has to be placed.
 pub fn ContractError.input(self) -> Input {
+  claim never panics
+
   match self {
     :change_outside_contract(_) | :two_changes_on(_) | :untrimmed_berth(_) => :contract
     :perk_outside_contract(_) | :earned_before_start(_, _) => :contract
