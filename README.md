@@ -259,13 +259,13 @@ An owner can rely on what they're told:
 - If it has no note about changes, it's the same without the changes from the leaving date on, so long as the contract is still within the limits on prices and lengths.
 
 A caller can rely on the library:
-- `Schedule` fails exactly when a check of the input as a whole does. Its error names a mistake that's really there, and the right input.
+- `Schedule` fails exactly when its input has a mistake from the second list under "Mistakes that are refused". Its error names one that's really there, and the input that has it.
 - A leaving date is refused exactly when it can't be priced, and for the true reason.
 - Among the dates that can be priced, something is refunded before the date from `refund_runs_out`, and nothing from then on.
 - `leaving_dates` returns each date of the contract's year once, in order.
 - None of the calls in the table above panics, short of running out of memory.
 
-The limits on a single record aren't proved. They're checked each time that one is read or built.
+The rules for a single record aren't proved. They're checked at run time, whenever one is read or built.
 
 ## What's only tested
 `stet test --scripts` runs the tests. These use generated marinas:
